@@ -1,0 +1,26 @@
+# Notes
+
+## Open questions
+SPEC.md leaves these open. Each has the answer that the package gives today.
+
+- **Where does a late window count?** At its own place in time, and not when it arrives. If window 3
+  turns out to have broken the threshold after 4 and 5 were counted, the streak is reset to zero as
+  of window 3, so it's now 2. The other reading of SPEC.md would discard 4 and 5 too.
+- **Can a window's result be revised?** Only for the worse. A counted window that later breaks the
+  threshold resets the streak, but one that broke it never counts, whatever it shows later.
+  Otherwise a tool could keep asking until it was lucky.
+- **Is a value of NaN missing data?** Not if the window has enough samples. It doesn't meet the
+  threshold, so it resets the streak, and a broken metric can't hold a gate open.
+- **Does an open gate stay open?** Until a window breaks the threshold. Missing data never closes
+  it, however long that lasts, since SPEC.md says that it doesn't reset the streak.
+
+## Rules that must always hold
+1. My gate is open exactly when its streak has reached the required run.
+2. Every window in my streak met the threshold and had enough samples.
+3. A window with no data, or too few samples, neither advances my streak nor resets it.
+4. A window with enough samples that breaks the threshold resets my streak to zero: neither it nor
+   any earlier window counts again.
+5. My streak never exceeds the number of windows that had enough samples. One lucky window counts
+   once, however often I ask about it.
+6. No good window since the last reset is lost, even if it arrives late.
+7. My lookup can't change the gate, and if it fails, the gate stays as it was.
