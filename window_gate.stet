@@ -27,6 +27,71 @@ pub data Policy {
 // What a metric showed in one window.
 pub data Reading { value: F64, samples: SampleCount }
 
+// Why a window did what it did to the streak.
+pub type Reason =
+  | no_data
+  | too_few_samples(Reading)
+  | advanced(Reading)
+  // The window is good, but it was in the streak already.
+  | already_counted(Reading)
+  // The window is good, but it or a later one has broken the threshold.
+  | superseded(Reading)
+  | broke_threshold(Reading)
+
+// Where a gate stands once it has been told of a window.
+pub data Report { policy: Policy, window: Int, is_open: Bool, streak: Int, reason: Reason }
+
+// The streak of one policy. Windows are numbered by the caller, and a later one has a larger
+// number.
+pub type Gate {
+  pub readonly policy: Policy,
+  // The latest window that had enough samples and broke the threshold.
+  pub readonly last_breach: Int?,
+  // The good windows since then. A count wouldn't do: it couldn't tell a late window from a repeat,
+  // or say how much of the streak came after a late breach.
+  counted: Set<Int>,
+}
+
+pub fn Gate.new(take policy: Policy) -> Gate { Gate { policy, last_breach: none, counted: Set() } }
+
+pub fn Gate.streak(self) -> Int { @counted.size }
+
+pub fn Gate.is_open(self) -> Bool { @streak() >= @policy.required_run }
+
+// Tells the gate what a window showed, or none if it has no data. Windows may come in any order,
+// and any number of times.
+pub fn Gate.record(edit self, window: Int, reading: Reading?) -> Report {
+  reason = @reason_for(window, reading)
+  match reason {
+    :advanced(_) => @counted.add(window)
+    :broke_threshold(_) => @reset_at(window)
+    :no_data | :too_few_samples(_) | :already_counted(_) | :superseded(_) => {}
+  }
+
+  Report { policy: @policy, window, is_open: @is_open(), streak: @streak(), reason }
+}
+
+fn Gate.reason_for(self, window: Int, reading: Reading?) -> Reason {
+  found = reading else return :no_data
+  if not @policy.has_enough_samples(found) { return :too_few_samples(found) }
+  if not @policy.threshold.is_met_by(found.value) { return :broke_threshold(found) }
+  if not @is_after_last_breach(window) { return :superseded(found) }
+  if @counted.has(window) { :already_counted(found) } else { :advanced(found) }
+}
+
+// Starts the streak again from just after this window. If the window is late, those that followed
+// it stay counted.
+fn Gate.reset_at(edit self, window: Int) {
+  if not @is_after_last_breach(window) { return }
+  @counted.retain(other => other > window)
+  @last_breach = window
+}
+
+fn Gate.is_after_last_breach(self, window: Int) -> Bool {
+  breach = @last_breach else return true
+  window > breach
+}
+
 fn Threshold.is_met_by(self, value: F64) -> Bool {
   match self {
     :at_most(limit) => value <= limit

@@ -31,3 +31,96 @@ test "numbers that make no sense in a policy or a reading are refused" {
   expect SampleCount.of(-1) is none and SampleCount.of(0) == 0
   expect Limit.of(nan) is none and Limit.of(-1.5) == -1.5
 }
+
+const good = Reading { value: 0.002, samples: 500 }
+const bad = Reading { value: 0.04, samples: 500 }
+
+// A gate that has seen each of these windows to be good.
+fn gate_with(windows: [Int]) -> Gate {
+  var gate = Gate.new(errors)
+  for window in windows { _ = gate.record(window, good) }
+  gate
+}
+
+test "a gate opens at the required run, and not before" {
+  var gate = Gate.new(errors)
+  expect gate.streak() == 0 and not gate.is_open()
+  for (window, is_open) in [(1, false), (2, false), (3, true), (4, true)] {
+    expected = Report { policy: errors, window, is_open, streak: window, reason: :advanced(good) }
+    expect gate.record(window, good) == expected
+  }
+}
+
+test "a window without data neither advances nor resets the streak" {
+  var gate = gate_with([1, 2])
+  expect gate.record(3, none) is Report { is_open: false, streak: 2, reason: :no_data, .. }
+  expect gate.record(4, good).is_open
+  expect gate.record(5, none) is Report { is_open: true, streak: 3, .. }
+}
+
+test "nor does one with too few samples, whatever its value" {
+  var gate = gate_with([1, 2])
+  thin = Reading { value: each(good.value, bad.value, nan), samples: each(0, 99) }
+  expect gate.record(3, thin)
+    is Report { is_open: false, streak: 2, reason: :too_few_samples(_), .. }
+  expect gate.record(4, good).is_open
+}
+
+test "a breach resets the streak, and closes an open gate" {
+  var gate = gate_with([1, 2, 3])
+  breach = Reading { value: each(bad.value, nan), samples: each(100, 500) }
+  expect gate.record(4, breach)
+    is Report { is_open: false, streak: 0, reason: :broke_threshold(_), .. }
+  expect gate.record(5, good).streak == 1
+}
+
+test "asking about one lucky window again doesn't open the gate" {
+  var gate = gate_with([1])
+  for _ in 0..5 {
+    expect gate.record(1, good)
+      is Report { is_open: false, streak: 1, reason: :already_counted(_), .. }
+  }
+}
+
+test "a window counts once its data arrives" {
+  var gate = gate_with([1, 3])
+  _ = gate.record(2, none)
+  expect gate.record(2, good) is Report { is_open: true, streak: 3, reason: :advanced(_), .. }
+}
+
+test "a late breach leaves only the windows that came after it" {
+  var gate = gate_with([1, 2, 4, 5])
+  expect gate.record(3, bad)
+    is Report { is_open: false, streak: 2, reason: :broke_threshold(_), .. }
+}
+
+test "a late good window doesn't count across a breach" {
+  var gate = gate_with([4, 5])
+  _ = gate.record(3, bad)
+  expect gate.record(2, good) is Report { is_open: false, streak: 2, reason: :superseded(_), .. }
+}
+
+test "an older breach changes nothing" {
+  var gate = gate_with([4, 5])
+  _ = gate.record(3, bad)
+  expect gate.record(each(1, 3), bad).streak == 2
+  expect gate.last_breach == 3
+}
+
+test "a window can be revised for the worse, but not for the better" {
+  var gate = gate_with([1, 2, 3])
+  expect gate.record(3, bad) is Report { is_open: false, streak: 0, .. }
+  expect gate.record(3, good) is Report { streak: 0, reason: :superseded(_), .. }
+}
+
+test "a counted window stays counted when the store has dropped its data" {
+  var gate = gate_with([1, 2])
+  expect gate.record(1, none).streak == 2
+}
+
+test "any Int can number a window" {
+  var gate = gate_with([Int.min_value(), 0, Int.max_value()])
+  expect gate.is_open()
+  expect gate.record(Int.min_value(), bad).streak == 2
+  expect gate.record(Int.max_value(), bad).streak == 0
+}
