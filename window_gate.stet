@@ -58,6 +58,17 @@ pub fn Gate.streak(self) -> Int { @counted.size }
 
 pub fn Gate.is_open(self) -> Bool { @streak() >= @policy.required_run }
 
+// Looks up the policy's metric for a window, and records the answer. The lookup returns none if the
+// window has no data. If it fails, so does this call, and the gate stays as it was.
+pub fn Gate.evaluate<E>(
+  edit self,
+  window: Int,
+  lookup: readonly fn(metric: Str, window: Int) -> Reading? fails E,
+) -> Report fails E {
+  reading = lookup(@policy.metric, window)
+  @record(window, reading)
+}
+
 // Tells the gate what a window showed, or none if it has no data. Windows may come in any order,
 // and any number of times.
 pub fn Gate.record(edit self, window: Int, reading: Reading?) -> Report {

@@ -124,3 +124,52 @@ test "any Int can number a window" {
   expect gate.record(Int.min_value(), bad).streak == 2
   expect gate.record(Int.max_value(), bad).streak == 0
 }
+
+port Store {
+  query(metric: Str, window: Int) readonly within 5s -> found(Reading) | empty | down
+}
+
+data StoreDown {}
+
+fn look_up(metric: Str, window: Int) -> Reading? {
+  match Store.query(metric, window) {
+    :found(reading) => reading
+    :empty => none
+    :down | :timed_out | :canceled | :malformed | :cut_short(_) => fail StoreDown {}
+  }
+}
+
+test "the lookup is asked once, for the policy's metric and that window" {
+  var gate = gate_with([5, 6])
+  Store.query.answer_next(:found(good))
+  expect gate.evaluate(7, look_up) is Report { window: 7, is_open: true, streak: 3, .. }
+  expect Store.query.calls.size == 1 and Store.query(metric: "error_rate", window: 7) called
+}
+
+test "a lookup that finds nothing holds the streak" {
+  var gate = gate_with([1, 2])
+  Store.query.answer_next(:empty)
+  expect gate.evaluate(3, look_up) is Report { streak: 2, reason: :no_data, .. }
+}
+
+test "a lookup's failure reaches the caller, and the window can be tried again" {
+  var gate = gate_with([1, 2])
+  Store.query.answer_next(each(:down, :timed_out))
+  expect gate.evaluate(3, look_up) fails StoreDown {}
+  expect gate == gate_with([1, 2])
+
+  Store.query.answer_next(:found(good))
+  expect gate.evaluate(3, look_up).is_open
+}
+
+test "gates that share a lookup keep their own streaks" {
+  latency = Policy { metric: "p99_ms", threshold: :at_most(250.0), min_samples: 1, required_run: 1 }
+  var gates = [Gate.new(errors), Gate.new(latency)]
+  for edit gate in gates {
+    _ = gate.evaluate(1, (metric, _) => {
+      if metric == "p99_ms" { Reading { value: 300.0, samples: 9 } } else { good }
+    })
+  }
+
+  expect gates.map(gate => gate.streak()) == [1, 0]
+}
