@@ -111,3 +111,33 @@ fn Threshold.is_met_by(self, value: F64) -> Bool {
 }
 
 fn Policy.has_enough_samples(self, reading: Reading) -> Bool { reading.samples >= @min_samples }
+
+pub Threshold is Shown {
+  fn text(self) -> Text {
+    match self {
+      :at_most(limit) => "at most {limit}"
+      :at_least(limit) => "at least {limit}"
+    }
+  }
+}
+
+// One line, such as "error_rate, window 7: closed, streak 2 of 3 (no data)".
+pub Report is Shown {
+  fn text(self) -> Text {
+    state = if @is_open { "open" } else { "closed" }
+    progress = "streak {@streak} of {@policy.required_run}"
+    "{@policy.metric}, window {@window}: {state}, {progress} ({explain(@reason, @policy)})"
+  }
+}
+
+fn explain(reason: Reason, policy: Policy) -> Text {
+  threshold = policy.threshold
+  match reason {
+    :no_data => "no data"
+    :too_few_samples(reading) => "only {reading.samples} of {policy.min_samples} samples"
+    :advanced(reading) => "{reading.value} is {threshold}"
+    :already_counted(reading) => "{reading.value} is {threshold}, and was already counted"
+    :superseded(reading) => "{reading.value} is {threshold}, but this or a later window wasn't"
+    :broke_threshold(reading) => "{reading.value} isn't {threshold}"
+  }
+}

@@ -173,3 +173,23 @@ test "gates that share a lookup keep their own streaks" {
 
   expect gates.map(gate => gate.streak()) == [1, 0]
 }
+
+test "a report reads as one line, which says why" {
+  var gate = Gate.new(Policy { ..errors, required_run: 2 })
+  thin = Reading { ..bad, samples: 12 }
+  steps: List<(Int, Reading?, Text)> = [
+    (1, good, "closed, streak 1 of 2 (0.002 is at most 0.01)"),
+    (1, good, "closed, streak 1 of 2 (0.002 is at most 0.01, and was already counted)"),
+    (2, none, "closed, streak 1 of 2 (no data)"),
+    (3, thin, "closed, streak 1 of 2 (only 12 of 100 samples)"),
+    (4, good, "open, streak 2 of 2 (0.002 is at most 0.01)"),
+    (5, bad, "closed, streak 0 of 2 (0.04 isn't at most 0.01)"),
+    (2, good, "closed, streak 0 of 2 (0.002 is at most 0.01, but this or a later window wasn't)"),
+  ]
+
+  for (window, reading, expected) in steps {
+    expect "{gate.record(window, reading)}" == "error_rate, window {window}: {expected}"
+  }
+}
+
+expect "{Threshold.at_least(99.9)}" == "at least 99.9"
