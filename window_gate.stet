@@ -51,12 +51,26 @@ pub type Gate {
   // or say how much of the streak came after a late breach.
   counted: Set<Int>,
 }
+  claim every window in @counted { is_after(window, @last_breach) }
 
-pub fn Gate.new(take policy: Policy) -> Gate { Gate { policy, last_breach: none, counted: Set() } }
+pub fn Gate.new(take policy: Policy) -> Gate {
+  claim identical(result.policy, old policy) and result.last_breach is none
+  claim result.streak() == 0 and not result.is_open()
 
-pub fn Gate.streak(self) -> Int { @counted.size }
+  Gate { policy, last_breach: none, counted: Set() }
+}
 
-pub fn Gate.is_open(self) -> Bool { @streak() >= @policy.required_run }
+pub fn Gate.streak(self) -> Int {
+  claim result == @streak_windows().size
+
+  @counted.size
+}
+
+pub fn Gate.is_open(self) -> Bool {
+  claim result == (@streak_windows().size >= @policy.required_run)
+
+  @streak() >= @policy.required_run
+}
 
 // Looks up the policy's metric for a window, and records the answer. The lookup returns none if the
 // window has no data. If it fails, so does this call, and the gate stays as it was.
@@ -65,13 +79,49 @@ pub fn Gate.evaluate<E>(
   window: Int,
   lookup: readonly fn(metric: Str, window: Int) -> Reading? fails E,
 ) -> Report fails E {
-  reading = lookup(@policy.metric, window)
+  claim ask.calls.size == 1
+  claim before ask(metric, asked, _) { metric == old @policy.metric and asked == window }
+  claim fails == (ask failed _)
+  claim if fails { identical(self, old self) }
+  claim if succeeds {
+    describes(result, self, window) and any ask(_, _, _) returned reading {
+      is_step(old self, self, window, reading)
+        and is_true_reason(result.reason, old self, window, reading)
+    }
+  }
+
+  reading = ask(@policy.metric, window, lookup)
   @record(window, reading)
+}
+
+// A claim can't name the calls of a parameter, so it names this function's.
+fn ask<E>(metric: Str, window: Int, lookup: readonly fn(Str, Int) -> Reading? fails E) -> Reading?
+    fails E {
+  lookup(metric, window)
 }
 
 // Tells the gate what a window showed, or none if it has no data. Windows may come in any order,
 // and any number of times.
 pub fn Gate.record(edit self, window: Int, reading: Reading?) -> Report {
+  claim is_step(old self, self, window, reading)
+  claim describes(result, self, window)
+  claim is_true_reason(result.reason, old self, window, reading)
+
+  // A breach never helps a gate, and one window is never worth more than one step.
+  claim if is_breach(@policy, reading) { @streak() <= (old self).streak() }
+  claim @streak() <= (old self).streak() + 1
+
+  // When windows come in order, the streak is a plain counter.
+  claim if (old self).is_newest(window) {
+    if is_good(@policy, reading) {
+      @streak() == (old self).streak() + 1
+    } else if is_breach(@policy, reading) {
+      @streak() == 0 and not @is_open()
+    } else {
+      @streak() == (old self).streak()
+    }
+  }
+
   reason = @reason_for(window, reading)
   match reason {
     :advanced(_) => @counted.add(window)
@@ -139,5 +189,77 @@ fn explain(reason: Reason, policy: Policy) -> Text {
     :already_counted(reading) => "{reading.value} is {threshold}, and was already counted"
     :superseded(reading) => "{reading.value} is {threshold}, but this or a later window wasn't"
     :broke_threshold(reading) => "{reading.value} isn't {threshold}"
+  }
+}
+
+// The claims are written in terms of these definitions. They repeat the code's tests on purpose, so
+// that a slip in one doesn't change the other.
+
+pub spec fn Gate.streak_windows(self) -> [Int] { @counted.keys() }
+
+// Whether a window is later than all those that have had enough samples.
+pub spec fn Gate.is_newest(self, window: Int) -> Bool {
+  is_after(window, @last_breach) and every other in @streak_windows() { other < window }
+}
+
+pub spec fn is_after(window: Int, breach: Int?) -> Bool {
+  if breach is some(broken) { broken < window } else { true }
+}
+
+pub spec fn is_sampled(policy: Policy, reading: Reading?) -> Bool {
+  reading is some(found) and policy.min_samples <= found.samples
+}
+
+pub spec fn is_good(policy: Policy, reading: Reading?) -> Bool {
+  is_sampled(policy, reading) and reading is some(found) and match policy.threshold {
+    :at_most(limit) => limit >= found.value
+    :at_least(limit) => limit <= found.value
+  }
+}
+
+pub spec fn is_breach(policy: Policy, reading: Reading?) -> Bool {
+  is_sampled(policy, reading) and not is_good(policy, reading)
+}
+
+// All that one window's reading does to a gate.
+pub spec fn is_step(before: Gate, after: Gate, window: Int, reading: Reading?) -> Bool {
+  is_current = is_after(window, before.last_breach)
+  identical(after.policy, before.policy)
+    and if is_current and is_good(before.policy, reading) {
+      after.last_breach == before.last_breach and every other: Int {
+        after.counted.has(other) == (before.counted.has(other) or other == window)
+      }
+    } else if is_current and is_breach(before.policy, reading) {
+      after.last_breach == window and every other: Int {
+        after.counted.has(other) == (before.counted.has(other) and other > window)
+      }
+    } else {
+      identical(after, before)
+    }
+}
+
+pub spec fn describes(report: Report, gate: Gate, window: Int) -> Bool {
+  identical(report.policy, gate.policy)
+    and report.window == window
+    and report.streak == gate.streak_windows().size
+    and report.is_open == (report.streak >= gate.policy.required_run)
+}
+
+pub spec fn is_true_reason(reason: Reason, before: Gate, window: Int, reading: Reading?) -> Bool {
+  policy = before.policy
+  is_current = is_after(window, before.last_breach)
+  was_counted = before.counted.has(window)
+  match reason {
+    :no_data => reading is none
+    :too_few_samples(shown) => identical(some(shown), reading) and not is_sampled(policy, reading)
+    :advanced(shown) => identical(some(shown), reading)
+      and is_good(policy, reading)
+      and is_current
+      and not was_counted
+    :already_counted(shown) =>
+      identical(some(shown), reading) and is_good(policy, reading) and was_counted
+    :superseded(shown) =>
+      identical(some(shown), reading) and is_good(policy, reading) and not is_current
+    :broke_threshold(shown) => identical(some(shown), reading) and is_breach(policy, reading)
   }
 }
