@@ -1,0 +1,101 @@
+// The rules about a gate's whole life. This file is only here for its proofs, and the package's
+// users can't import it.
+import ./window_gate { Gate, Policy, Reading, Report, is_after, is_breach, is_good, is_sampled }
+
+must be proved
+
+pub data Arrival { window: Int, reading: Reading? }
+
+// Stands for any gate: a new one that has been told of any windows, in any order, with any repeats.
+pub fn replay(policy: Policy, arrivals: [Arrival]) -> Gate {
+  claim identical(result.policy, policy)
+
+  // Each window in the streak was good, and came after every breach.
+  claim every window in result.streak_windows() {
+    was_good(policy, arrivals, window) and follows_every_breach(policy, arrivals, window)
+  }
+
+  // No such window is left out.
+  claim every arrival in arrivals {
+    if is_good(policy, arrival.reading) and follows_every_breach(policy, arrivals, arrival.window) {
+      result.streak_windows().has(arrival.window)
+    }
+  }
+
+  // A streak never exceeds the number of different windows that had enough samples.
+  claim result.streak() <= sampled_windows(policy, arrivals).size
+
+  var gate = Gate.new(policy)
+  for at, arrival in arrivals {
+    invariant identical(gate.policy, policy)
+    invariant every seen in arrivals[..at] {
+      if is_breach(policy, seen.reading) { not is_after(seen.window, gate.last_breach) }
+    }
+
+    invariant if gate.last_breach is some(breach) {
+      any seen in arrivals[..at] { seen.window == breach and is_breach(policy, seen.reading) }
+    }
+
+    invariant every window in gate.streak_windows() { was_good(policy, arrivals, window) }
+    invariant every seen in arrivals[..at] {
+      if is_good(policy, seen.reading) and is_after(seen.window, gate.last_breach) {
+        gate.streak_windows().has(seen.window)
+      }
+    }
+
+    _ = gate.evaluate(arrival.window, (_, _) => arrival.reading)
+  }
+
+  proof pigeonhole(gate.streak_windows(), window => window, sampled_windows(policy, arrivals))
+  gate
+}
+
+// One lucky window isn't enough, however often it's reported.
+pub fn opens_on_one_window(policy: Policy, arrivals: [Arrival], lucky: Int) -> Bool {
+  proved require policy.required_run > 1
+  proved require every arrival in arrivals {
+    if is_good(policy, arrival.reading) { arrival.window == lucky }
+  }
+
+  claim not result
+
+  gate = replay(policy, arrivals)
+  proof pigeonhole(gate.streak_windows(), window => window, [lucky])
+  gate.is_open()
+}
+
+pub data LookupFailed {}
+
+// A generic function is proved for the closures that it's given, so this gives it one that can
+// fail.
+pub fn evaluate_or_fail(edit gate: Gate, arrival: Arrival, is_down: Bool) -> Report {
+  gate.evaluate(arrival.window, (_, _) => if is_down {
+    fail LookupFailed {}
+  } else {
+    arrival.reading
+  })
+}
+
+// Lists each window that had enough samples, just once.
+spec fn sampled_windows(policy: Policy, arrivals: [Arrival]) -> [Int] {
+  claim every arrival in arrivals {
+    if is_sampled(policy, arrival.reading) { result.has(arrival.window) }
+  }
+
+  last = arrivals.last() else return []
+  earlier = sampled_windows(policy, arrivals[..arrivals.size - 1])
+  is_new = is_sampled(policy, last.reading) and not earlier.has(last.window)
+  if is_new { earlier + [last.window] } else { earlier }
+}
+
+spec fn was_good(policy: Policy, arrivals: [Arrival], window: Int) -> Bool {
+  any arrival in arrivals {
+    arrival.window == window and is_good(policy, arrival.reading)
+  }
+}
+
+spec fn follows_every_breach(policy: Policy, arrivals: [Arrival], window: Int) -> Bool {
+  every arrival in arrivals {
+    if is_breach(policy, arrival.reading) { arrival.window < window }
+  }
+}
