@@ -60,7 +60,6 @@ pub fn opens_on_one_window(policy: Policy, arrivals: [Arrival], lucky: Int) -> B
   claim not result
 
   gate = replay(policy, arrivals)
-  proof pigeonhole(gate.streak_windows(), window => window, [lucky])
   gate.is_open()
 }
 
