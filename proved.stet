@@ -43,7 +43,10 @@ pub fn replay(policy: Policy, arrivals: [Arrival]) -> Gate {
       }
     }
 
-    _ = gate.evaluate(arrival.window, (_, _) => arrival.reading)
+    // This lookup answers only the right question, so the claims also cover what it's asked.
+    _ = gate.evaluate(arrival.window, (metric, window) => {
+      if metric == policy.metric and window == arrival.window { arrival.reading } else { none }
+    })
   }
 
   proof pigeonhole(gate.streak_windows(), window => window, sampled_windows(policy, arrivals))
