@@ -24,3 +24,9 @@ SPEC.md leaves these open. Each has the answer that the package gives today.
    once, however often I ask about it.
 6. No good window since the last reset is lost, even if it arrives late.
 7. My lookup can't change the gate, and if it fails, the gate stays as it was.
+
+## Other rules
+- A streak keeps growing after the gate opens, so a report may say "streak 5 of 2".
+- A counted window stays counted if it's later reported with no data, or too few samples.
+- An infinite value or limit is compared like any other number.
+- A breach that's no later than the latest one is reported as a breach, and changes nothing.
