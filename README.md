@@ -62,9 +62,9 @@ A Report has `policy`, `window`, `is_open`, `streak` and `reason`, and prints as
 - **To pick up late data, evaluate the window again.** The gate knows only what it's been told, so a
   window that you skip is one without data. Order and repeats don't matter: each window counts once,
   at its place in time. So a late breach leaves the good windows that came after it in the streak.
-- **The lookup is `readonly`.** It may read files or call a port's `readonly` operations, and the
-  compiler refuses one that changes the gate or the outside world. That rules out HTTP requests too,
-  so fetch those first and call `record`.
+- **The lookup is `readonly`.** It may read files, call a port's `readonly` operations, print and
+  log. The compiler refuses one that changes a gate, your variables or anything else in the outside
+  world. That rules out HTTP requests too, so fetch those first and call `record`.
 - **A gate lives in memory.** After a restart, evaluate the rollout's windows again. It keeps the
   number of each window in its streak. A breach takes time in proportion to the streak, and any other
   window takes constant time on average.
@@ -88,3 +88,6 @@ For any policy, and any windows in any order, with any repeats:
 The wording of a printed report is only tested, and so is that the lookup is called just once and its
 own failure reaches you. The tests also compare the gate with a plain counter. The ranges of the
 numbers in your policies and readings are checked at run time.
+
+What a lookup may do is checked by the compiler, in your program. test/misuse.sh tests that it
+refuses a lookup that changes something, and accepts one that only reads.

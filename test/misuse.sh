@@ -1,0 +1,103 @@
+#!/bin/sh
+# Checks what the compiler refuses to a caller. No test or proof can, since they have to compile.
+set -eu
+
+mkdir -p tmp
+folder=$(mktemp -d tmp/misuse.XXXXXX)
+trap 'rm -r "$folder"' EXIT
+status=0
+
+# Checks a caller whose code is on standard input, and leaves the compiler's words in $report.
+check_caller() {
+  cat > "$folder/caller.stet" <<END
+import io
+import web
+import window_gate { Gate, Policy, Reading }
+
+const policy = Policy { metric: "load", threshold: :at_most(1.0), min_samples: 5, required_run: 3 }
+const good = Reading { value: 0.5, samples: 5 }
+
+port Store {
+  query() readonly -> Reading?
+  consume() -> Reading?
+}
+
+type Queue { readings: List<Reading> = [good] }
+
+Queue is Store {
+  fn query(self) -> Reading? { @readings.last() }
+  fn consume(edit self) -> Reading? { @readings.pop() }
+}
+
+fn main() {
+  var gate = Gate.new(policy), other = Gate.new(policy)
+$(cat)
+}
+END
+  report=$(stet check "$folder/caller.stet" 2>&1)
+}
+
+fail() {
+  printf 'FAILED: %s\n%s\n\n' "$1" "$report" >&2
+  status=1
+}
+
+accepted() {
+  check_caller || fail "$1 should be accepted"
+}
+
+# The caller has to get just this error, so that a slip in its code can't pass for a refusal.
+refused() {
+  if check_caller; then
+    fail "$2 should be refused"
+  elif [ "$(printf '%s\n' "$report" | sed -n 's/.*: error: \([a-z-]*\):.*/\1/p')" != "$1" ]; then
+    fail "$2 should be refused with $1 alone"
+  fi
+}
+
+# A lookup may read, and it may log.
+
+accepted "a lookup that reads a file" <<'END'
+  _ = gate.evaluate(1, (_, _) => if io.read("metrics").is_empty() { none } else { good })
+END
+
+accepted "a lookup that calls a readonly operation" <<'END'
+  with Store = Queue {} { _ = gate.evaluate(1, (_, _) => Store.query()) }
+END
+
+accepted "a lookup that reads another gate" <<'END'
+  _ = gate.evaluate(1, (_, _) => if other.is_open() { good } else { none })
+END
+
+accepted "a lookup that prints and logs" <<'END'
+  _ = gate.evaluate(1, (_, _) => { Console.print("asked"); Log.line("asked"); good })
+END
+
+# It can't change a gate, the caller's variables or the outside world.
+
+refused edit-overlap "a lookup that changes its own gate" <<'END'
+  _ = gate.evaluate(1, (_, _) => { _ = gate.record(2, good); good })
+END
+
+refused capture-edited "a lookup that changes another gate" <<'END'
+  _ = gate.evaluate(1, (_, _) => { _ = other.record(2, good); good })
+END
+
+refused capture-edited "a lookup that changes the caller's variable" <<'END'
+  var readings: List<Reading> = [good]
+  _ = gate.evaluate(1, (_, _) => readings.pop())
+END
+
+refused effect-not-allowed "a lookup that writes a file" <<'END'
+  _ = gate.evaluate(1, (_, _) => { io.save("metrics", "0.5"); good })
+END
+
+refused effect-not-allowed "a lookup that changes a store" <<'END'
+  with Store = Queue {} { _ = gate.evaluate(1, (_, _) => Store.consume()) }
+END
+
+refused effect-not-allowed "a lookup that makes an HTTP request" <<'END'
+  _ = gate.evaluate(1, (_, _) => { _ = web.send("https://metrics.example/load"); good })
+END
+
+exit $status
