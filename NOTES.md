@@ -24,6 +24,7 @@ SPEC.md leaves these open. Each has the answer that the package gives today.
    once, however often I ask about it.
 6. No good window since the last reset is lost, even if it arrives late.
 7. My lookup can't change the gate, and if it fails, the gate stays as it was.
+8. My gate keeps the policy that it was made with, and only a window's reading changes its streak.
 
 ## Other rules
 - A streak keeps growing after the gate opens, so a report may say "streak 5 of 2".

@@ -65,6 +65,8 @@ A Report has `policy`, `window`, `is_open`, `streak` and `reason`, and prints as
 - **The lookup is `readonly`.** It may read files, call a port's `readonly` operations, print and
   log. The compiler refuses one that changes a gate, your variables or anything else in the outside
   world. That rules out HTTP requests too, so fetch those first and call `record`.
+- **A gate keeps its policy.** You can read `gate.policy`, but not change it. For another policy,
+  make a new gate and evaluate the windows again.
 - **A gate lives in memory.** After a restart, evaluate the rollout's windows again. It keeps the
   number of each window in its streak. A breach takes time in proportion to the streak, and any other
   window takes constant time on average.
@@ -89,5 +91,5 @@ The wording of a printed report is only tested, and so is that the lookup is cal
 own failure reaches you. The tests also compare the gate with a plain counter. The ranges of the
 numbers in your policies and readings are checked at run time.
 
-What a lookup may do is checked by the compiler, in your program. test/misuse.sh tests that it
-refuses a lookup that changes something, and accepts one that only reads.
+The compiler refuses a program whose lookup changes something, or that writes to a gate's policy or
+streak. test/misuse.sh tests those refusals, and that reading is accepted.

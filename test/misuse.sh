@@ -100,4 +100,35 @@ refused effect-not-allowed "a lookup that makes an HTTP request" <<'END'
   _ = gate.evaluate(1, (_, _) => { _ = web.send("https://metrics.example/load"); good })
 END
 
+# A caller can read a gate, but can't change the policy that a streak was counted by, or the streak.
+
+accepted "reading a gate, and starting a new one from its policy" <<'END'
+  Console.print("{gate.streak()} {gate.is_open()} {gate.last_breach else 0}")
+  gate = Gate.new(Policy { ..gate.policy, required_run: 1 })
+END
+
+refused private-field "lowering the required run" <<'END'
+  gate.policy.required_run = 1
+END
+
+refused private-field "swapping the threshold" <<'END'
+  gate.policy.threshold = :at_least(1.0)
+END
+
+refused private-field "replacing the policy" <<'END'
+  gate.policy = Policy { ..policy, min_samples: 1 }
+END
+
+refused private-field "copying a streak to a gate with another policy" <<'END'
+  other = Gate { ..gate, policy: Policy { ..policy, required_run: 1 } }
+END
+
+refused private-field "forgetting a breach" <<'END'
+  gate.last_breach = none
+END
+
+refused private-field "adding a window to the streak" <<'END'
+  gate.counted.add(1)
+END
+
 exit $status
