@@ -81,6 +81,8 @@ For any policy, and any windows in any order, with any repeats:
   closes the gate. A breach never lengthens a streak, even if it's late.
 - A streak never exceeds the number of different windows that had enough samples, and a single good
   window can't open a gate that requires more.
+- No method of a gate changes its policy, forgets a breach, or drops a window from the streak
+  without a breach at or after it.
 - A report's fields give the gate's true state, and the right reason.
 - `evaluate` asks the lookup for the policy's metric and that window, and records its answer. If it
   fails, the gate is unchanged. This is proved for the lookups in proved.stet, which can give any

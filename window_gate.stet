@@ -53,6 +53,24 @@ pub type Gate {
 }
   claim every window in @counted { is_after(window, @last_breach) }
 
+  // The rules below also bind any method that's added later. A streak only means something under
+  // the policy that counted it.
+  claim every method { identical(@policy, old @policy) }
+
+  // No breach is forgotten, and only a breach takes a window out of the streak.
+  claim every method {
+    if old @last_breach is some(breach) { not is_after(breach, @last_breach) }
+  }
+
+  claim every method {
+    every window in old @counted { @counted.has(window) or not is_after(window, @last_breach) }
+  }
+
+  // A caller can't change a gate without a reading.
+  claim every pub method except [record] {
+    if Gate.record never called { identical(self, old self) }
+  }
+
 pub fn Gate.new(take policy: Policy) -> Gate {
   claim identical(result.policy, old policy) and result.last_breach is none
   claim result.streak() == 0 and not result.is_open()
