@@ -76,7 +76,8 @@ For any policy, and any windows in any order, with any repeats:
 - A gate is open exactly when its streak has reached the required run.
 - The streak counts exactly the windows that met the threshold with enough samples, and came after
   every window that broke it with enough samples.
-- A window with no data, or too few samples, leaves the gate as it was.
+- A window with no data, or too few samples, leaves the gate as it was. No policy lets a window
+  with no samples count.
 - When windows come in order, a good one adds one to the streak, and a breach resets it to zero and
   closes the gate. A breach never lengthens a streak, even if it's late.
 - A streak never exceeds the number of different windows that had enough samples, and a single good
@@ -91,7 +92,8 @@ For any policy, and any windows in any order, with any repeats:
 
 The wording of a printed report is only tested, and so is that the lookup is called just once and its
 own failure reaches you. The tests also compare the gate with a plain counter. The ranges of the
-numbers in your policies and readings are checked at run time.
+numbers in your policies and readings are checked at run time, as you build them. It's proved that
+each one that has been built is in range.
 
 The compiler refuses a program whose lookup changes something, or that writes to a gate's policy or
 streak. test/misuse.sh tests those refusals, and that reading is accepted.

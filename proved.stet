@@ -66,6 +66,16 @@ pub fn opens_on_one_window(policy: Policy, arrivals: [Arrival], lucky: Int) -> B
   gate.is_open()
 }
 
+// The fields' types keep out the numbers that README.md rules out, so nobody can hold one.
+pub proof fn numbers_make_sense(policy: Policy, reading: Reading) {
+  claim policy.min_samples >= 1 and policy.required_run >= 1
+  claim match policy.threshold {
+    :at_most(limit) | :at_least(limit) => not limit.is_nan()
+  }
+
+  claim reading.samples >= 0
+}
+
 pub data LookupFailed {}
 
 // A generic function is proved for the closures that it's given, so this gives it one that can

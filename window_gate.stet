@@ -129,6 +129,9 @@ pub fn Gate.record(edit self, window: Int, reading: Reading?) -> Report {
   claim if is_breach(@policy, reading) { @streak() <= (old self).streak() }
   claim @streak() <= (old self).streak() + 1
 
+  // No policy lets an empty window count, for or against.
+  claim if reading is some(found) and found.samples == 0 { identical(self, old self) }
+
   // When windows come in order, the streak is a plain counter.
   claim if (old self).is_newest(window) {
     if is_good(@policy, reading) {
