@@ -85,15 +85,14 @@ For any policy, and any windows in any order, with any repeats:
 - No method of a gate changes its policy, forgets a breach, or drops a window from the streak
   without a breach at or after it.
 - A report's fields give the gate's true state, and the right reason.
-- `evaluate` asks the lookup for the policy's metric and that window, and records its answer. If it
-  fails, the gate is unchanged. This is proved for the lookups in proved.stet, which can give any
-  answer or fail.
+- `evaluate` asks the lookup just once, for the policy's metric and that window, and records its
+  answer. If the lookup fails, you get its own failure, and the gate is unchanged. This is proved for
+  the lookups in proved.stet, which can give any answer or fail.
 - The package's own code never panics.
 
-The wording of a printed report is only tested, and so is that the lookup is called just once and its
-own failure reaches you. The tests also compare the gate with a plain counter. The ranges of the
-numbers in your policies and readings are checked at run time, as you build them. It's proved that
-each one that has been built is in range.
+The wording of a printed report is only tested. The tests also compare the gate with a plain counter.
+The ranges of the numbers in your policies and readings are checked at run time, as you build them.
+It's proved that each one that has been built is in range.
 
 The compiler refuses a program whose lookup changes something, or that writes to a gate's policy or
 streak. test/misuse.sh tests those refusals, and that reading is accepted.

@@ -1,6 +1,8 @@
 // The rules about a gate's whole life. This file is only here for its proofs, and the package's
 // users can't import it.
-import ./window_gate { Gate, Policy, Reading, Report, is_after, is_breach, is_good, is_sampled }
+import ./window_gate {
+  Gate, Policy, Reading, Report, is_after, is_breach, is_good, is_sampled, is_step,
+}
 
 must be proved
 
@@ -76,16 +78,28 @@ pub proof fn numbers_make_sense(policy: Policy, reading: Reading) {
   claim reading.samples >= 0
 }
 
-pub data LookupFailed {}
+pub data LookupFailed { code: Int }
 
 // A generic function is proved for the closures that it's given, so this gives it one that can
 // fail.
-pub fn evaluate_or_fail(edit gate: Gate, arrival: Arrival, is_down: Bool) -> Report {
-  gate.evaluate(arrival.window, (_, _) => if is_down {
-    fail LookupFailed {}
+pub fn evaluate_or_fail(edit gate: Gate, arrival: Arrival, outage: LookupFailed?) -> Report {
+  // An outage is never taken for a window without data, and the caller gets the lookup's own
+  // failure.
+  claim if outage is some(expected) {
+    fails LookupFailed { code } and code == expected.code and identical(gate, old gate)
   } else {
-    arrival.reading
-  })
+    succeeds and is_step(old gate, gate, arrival.window, arrival.reading)
+  }
+
+  // The lookup is called just once, whether it answers or fails.
+  claim look_up.calls.size == 1
+
+  gate.evaluate(arrival.window, (_, _) => look_up(arrival, outage))
+}
+
+fn look_up(arrival: Arrival, outage: LookupFailed?) -> Reading? {
+  if outage is some(failure) { fail failure }
+  arrival.reading
 }
 
 // Lists each window that had enough samples, just once.
