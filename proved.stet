@@ -108,6 +108,17 @@ spec fn sampled_windows(policy: Policy, arrivals: [Arrival]) -> [Int] {
     if is_sampled(policy, arrival.reading) { result.has(arrival.window) }
   }
 
+  // Without these, a longer list would loosen the limit on a streak, and it would still be proved.
+  claim every window in result {
+    any arrival in arrivals {
+      arrival.window == window and is_sampled(policy, arrival.reading)
+    }
+  }
+
+  claim every i in 0..result.size {
+    every j in 0..i { result[i] != result[j] }
+  }
+
   last = arrivals.last() else return []
   earlier = sampled_windows(policy, arrivals[..arrivals.size - 1])
   is_new = is_sampled(policy, last.reading) and not earlier.has(last.window)
