@@ -66,10 +66,9 @@ pub type Gate {
     every window in old @counted { @counted.has(window) or not is_after(window, @last_breach) }
   }
 
-  // A caller can't change a gate without a reading.
-  claim every pub method except [record] {
-    if Gate.record never called { identical(self, old self) }
-  }
+  // A caller can't change a gate without a reading, which it either gives to `record` or looks up.
+  // Naming the calls of `record` here would refuse a lookup that records in a gate of its own.
+  claim every pub method except [record] { identical(self, old self) or ask returned _ }
 
 pub fn Gate.new(take policy: Policy) -> Gate {
   claim identical(result.policy, old policy) and result.last_breach is none

@@ -69,11 +69,18 @@ accepted "a lookup that reads another gate" <<'END'
   _ = gate.evaluate(1, (_, _) => if other.is_open() { good } else { none })
 END
 
+accepted "a lookup that records in a gate of its own" <<'END'
+  _ = gate.evaluate(1, (_, _) => {
+    var trial = Gate.new(policy)
+    if trial.record(1, good).streak == 1 { good } else { none }
+  })
+END
+
 accepted "a lookup that prints and logs" <<'END'
   _ = gate.evaluate(1, (_, _) => { Console.print("asked"); Log.line("asked"); good })
 END
 
-# It can't change a gate, the caller's variables or the outside world.
+# It can't change the caller's gates or variables, or the outside world.
 
 refused edit-overlap "a lookup that changes its own gate" <<'END'
   _ = gate.evaluate(1, (_, _) => { _ = gate.record(2, good); good })
