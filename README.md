@@ -96,3 +96,5 @@ It's proved that each one that has been built is in range.
 
 The compiler refuses a program whose lookup changes something, or that writes to a gate's policy or
 streak. test/misuse.sh tests those refusals, and that reading is accepted.
+
+Speed is only tested. test/long_streak.stet takes a gate through a streak of a million windows.
