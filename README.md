@@ -98,3 +98,4 @@ The compiler refuses a program whose lookup changes something, or that writes to
 streak. test/misuse.sh tests those refusals, and that reading is accepted.
 
 Speed is only tested. test/long_streak.stet takes a gate through a streak of a million windows.
+test/readme.sh runs the example above from a separate program.

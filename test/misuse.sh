@@ -110,7 +110,7 @@ END
 # A caller can read a gate, but can't change the policy that a streak was counted by, or the streak.
 
 accepted "reading a gate, and starting a new one from its policy" <<'END'
-  Console.print("{gate.streak()} {gate.is_open()} {gate.last_breach else 0}")
+  Console.print("{gate.streak()} {gate.is_open()} {gate.last_breach else 0} {gate.policy.threshold}")
   gate = Gate.new(Policy { ..gate.policy, required_run: 1 })
 END
 
