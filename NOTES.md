@@ -23,7 +23,7 @@ SPEC.md leaves these open. Each has the answer that the package gives today.
 5. My streak never exceeds the number of windows that had enough samples. One lucky window counts
    once, however often I ask about it.
 6. No good window since the last reset is lost, even if it arrives late.
-7. My lookup can't change the gate, and if it fails, the gate stays as it was.
+7. My lookup can't change the gate or the outside world, and if it fails, the gate stays as it was.
 8. My gate keeps the policy that it was made with, and only a window's reading changes its streak.
 
 ## Other rules

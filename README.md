@@ -63,8 +63,9 @@ A Report has `policy`, `window`, `is_open`, `streak` and `reason`, and prints as
   window that you skip is one without data. Order and repeats don't matter: each window counts once,
   at its place in time. So a late breach leaves the good windows that came after it in the streak.
 - **The lookup is `readonly`.** It may read files, call a port's `readonly` operations, print and
-  log. The compiler refuses one that changes a gate, your variables or anything else in the outside
-  world. That rules out HTTP requests too, so fetch those first and call `record`.
+  log. The compiler refuses one that changes your gates, your variables or the outside world. That
+  rules out HTTP requests too, so fetch those first and call `record`. Use `record` too if a lookup
+  makes a gate of its own, since a lookup can't call `evaluate`.
 - **A gate keeps its policy.** You can read `gate.policy`, but not change it. For another policy,
   make a new gate and evaluate the windows again.
 - **A gate lives in memory.** After a restart, evaluate the rollout's windows again. It keeps the
@@ -82,20 +83,25 @@ For any policy, and any windows in any order, with any repeats:
   closes the gate. A breach never lengthens a streak, even if it's late.
 - A streak never exceeds the number of different windows that had enough samples, and a single good
   window can't open a gate that requires more.
-- No method of a gate changes its policy, forgets a breach, or drops a window from the streak
-  without a breach at or after it.
+- No method that edits a gate changes its policy, forgets a breach, or drops a window from the streak
+  without a breach at or after it. None that you can call changes a gate without a reading.
 - A report's fields give the gate's true state, and the right reason.
 - `evaluate` asks the lookup just once, for the policy's metric and that window, and records its
   answer. If the lookup fails, you get its own failure, and the gate is unchanged. This is proved for
   the lookups in proved.stet, which can give any answer or fail.
+- Every policy and reading that has been built has its numbers in range.
 - The package's own code never panics.
 
-The wording of a printed report is only tested. The tests also compare the gate with a plain counter.
-The ranges of the numbers in your policies and readings are checked at run time, as you build them.
-It's proved that each one that has been built is in range.
+The proofs stop at what your lookup says: a gate can't tell whether a reading is true, or whether
+your windows are numbered in time order. Nor do they stop you from replacing a gate with a new one,
+or with an older copy.
 
-The compiler refuses a program whose lookup changes something, or that writes to a gate's policy or
-streak. test/misuse.sh tests those refusals, and that reading is accepted.
+## What's checked in other ways
+- **By the compiler:** it refuses a program whose lookup changes something, or that writes to a
+  gate's policy or streak. test/misuse.sh tests those refusals, and that reading is accepted.
+- **At run time:** the ranges of the numbers in your policies and readings, as you build them.
+- **Only by tests:** the wording of a printed report, the example above (test/readme.sh), and speed
+  (test/long_streak.stet, with a streak of a million windows). The tests also compare the gate with
+  a plain counter.
 
-Speed is only tested. test/long_streak.stet takes a gate through a streak of a million windows.
-test/readme.sh runs the example above from a separate program.
+Run it all with `stet prove --thorough`, and then `stet test --thorough --scripts`.
