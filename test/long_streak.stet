@@ -53,4 +53,11 @@ fn main() {
     expect_streak(edit gate, minute, bad, 0, deadline)
     expect_streak(edit gate, minute + 1, good, 1, deadline)
   }
+
+  // The store corrects a whole streak for the worse, and the tool evaluates it again in order.
+  gate = Gate.new(gate.policy)
+  for minute in 1..=run { expect_streak(edit gate, minute, good, minute, deadline) }
+  for minute in 1..=run {
+    expect_streak(edit gate, minute, bad, run - minute, deadline)
+  }
 }
