@@ -69,8 +69,7 @@ A Report has `policy`, `window`, `is_open`, `streak` and `reason`, and prints as
 - **A gate keeps its policy.** You can read `gate.policy`, but not change it. For another policy,
   make a new gate and evaluate the windows again.
 - **A gate lives in memory.** After a restart, evaluate the rollout's windows again. It keeps the
-  number of each window in its streak. A breach takes time in proportion to the streak, and any other
-  window takes constant time on average.
+  number of each window in its streak. In any order, a million windows take about a second.
 
 ## What's proved
 For any policy, and any windows in any order, with any repeats:
@@ -101,7 +100,7 @@ or with an older copy.
   gate's policy or streak. test/misuse.sh tests those refusals, and that reading is accepted.
 - **At run time:** the ranges of the numbers in your policies and readings, as you build them.
 - **Only by tests:** the wording of a printed report, the example above (test/readme.sh), and speed
-  (test/long_streak.stet, with a streak of a million windows). The tests also compare the gate with
-  a plain counter.
+  (test/long_streak.stet and test/any_order.stet). The tests also compare the gate with a plain
+  counter.
 
 Run it all with `stet prove --thorough`, and then `stet test --thorough --scripts`.

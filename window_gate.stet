@@ -50,8 +50,12 @@ pub type Gate {
   // The good windows since then. A count wouldn't do: it couldn't tell a late window from a repeat,
   // or say how much of the streak came after a late breach.
   counted: Set<Int>,
+  // The same windows, so that a breach finds those that it ends without visiting the rest.
+  oldest_first: Heap<Int>,
 }
   claim every window in @counted { is_after(window, @last_breach) }
+  claim every window in @counted { @oldest_first.items().has(window) }
+  claim is_heap(@oldest_first.items(), is_older)
 
   // The rules below also bind any method that's added later. A streak only means something under
   // the policy that counted it.
@@ -74,7 +78,7 @@ pub fn Gate.new(take policy: Policy) -> Gate {
   claim identical(result.policy, old policy) and result.last_breach is none
   claim result.streak() == 0 and not result.is_open()
 
-  Gate { policy, last_breach: none, counted: Set() }
+  Gate { policy, last_breach: none, counted: Set(), oldest_first: Heap() }
 }
 
 pub fn Gate.streak(self) -> Int {
@@ -144,7 +148,10 @@ pub fn Gate.record(edit self, window: Int, reading: Reading?) -> Report {
 
   reason = @reason_for(window, reading)
   match reason {
-    :advanced(_) => @counted.add(window)
+    :advanced(_) => {
+      @counted.add(window)
+      @oldest_first.push(window, is_older)
+    }
     :broke_threshold(_) => @reset_at(window)
     :no_data | :too_few_samples(_) | :already_counted(_) | :superseded(_) => {}
   }
@@ -164,9 +171,22 @@ fn Gate.reason_for(self, window: Int, reading: Reading?) -> Reason {
 // it stay counted.
 fn Gate.reset_at(edit self, window: Int) {
   if not @is_after_last_breach(window) { return }
-  @counted.retain(other => other > window)
+  while @oldest_first.peek() is some(oldest) and oldest <= window {
+    invariant is_heap(@oldest_first.items(), is_older)
+    invariant every other in @counted { @oldest_first.items().has(other) }
+    invariant every other in @counted { (old @counted).has(other) }
+    invariant every other in old @counted { other <= window or @counted.has(other) }
+    invariant @counted.size <= (old @counted).size
+    decreases @oldest_first.size
+
+    @counted.swap_remove(oldest)
+    @oldest_first.pop(is_older)
+  }
+
   @last_breach = window
 }
+
+fn is_older(window: Int, other: Int) -> Bool { window < other }
 
 fn Gate.is_after_last_breach(self, window: Int) -> Bool {
   breach = @last_breach else return true

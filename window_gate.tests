@@ -152,11 +152,16 @@ test "a lookup that finds nothing holds the streak" {
   expect gate.evaluate(3, look_up) is Report { streak: 2, reason: :no_data, .. }
 }
 
+// All that a gate holds, since its Heap has no `==`.
+fn Gate.contents(self) -> (Policy, Int?, Set<Int>, List<Int>) {
+  (@policy, @last_breach, @counted, @oldest_first.unordered().sorted())
+}
+
 test "a lookup's failure reaches the caller, and the window can be tried again" {
   var gate = gate_with([1, 2])
   Store.query.answer_next(each(:down, :timed_out))
   expect gate.evaluate(3, look_up) fails StoreDown {}
-  expect gate == gate_with([1, 2])
+  expect gate.contents() == gate_with([1, 2]).contents()
 
   Store.query.answer_next(:found(good))
   expect gate.evaluate(3, look_up).is_open
