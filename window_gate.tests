@@ -198,3 +198,12 @@ test "a report reads as one line, which says why" {
 }
 
 expect "{Threshold.at_least(99.9)}" == "at least 99.9"
+
+test "a report is one line, even if its metric's name isn't" {
+  line_break = each("\n", "\r", "\u{2028}")
+  var gate = Gate.new(Policy { ..errors, metric: "sum(errors){line_break}/ sum(requests)" })
+  report = gate.record(1, none)
+  expect "{report}"
+    == "sum(errors)\u{fffd}/ sum(requests), window 1: closed, streak 0 of 3 (no data)"
+  expect report.policy.metric.contains(line_break)
+}
