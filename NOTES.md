@@ -31,3 +31,5 @@ SPEC.md leaves these open. Each has the answer that the package gives today.
 - A counted window stays counted if it's later reported with no data, or too few samples.
 - An infinite value or limit is compared like any other number.
 - A breach that's no later than the latest one is reported as a breach, and changes nothing.
+- A printed report shows a line break or another control character in its metric as U+FFFD. The
+  lookup gets the name as it is.

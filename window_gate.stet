@@ -5,6 +5,8 @@ pub module
 must be proved
 must not panic
 
+import printf
+
 // A required run of 0 would open a gate without evidence, and a minimum of 0 samples would let an
 // empty window count.
 pub type Positive = Int where it >= 1
@@ -214,9 +216,10 @@ pub Threshold is Shown {
 // One line, such as "error_rate, window 7: closed, streak 2 of 3 (no data)".
 pub Report is Shown {
   fn text(self) -> Text {
+    metric = printf.replace_control_chars(@policy.metric)
     state = if @is_open { "open" } else { "closed" }
     progress = "streak {@streak} of {@policy.required_run}"
-    "{@policy.metric}, window {@window}: {state}, {progress} ({explain(@reason, @policy)})"
+    "{metric}, window {@window}: {state}, {progress} ({explain(@reason, @policy)})"
   }
 }
 
