@@ -82,8 +82,8 @@ For any policy, and any windows in any order, with any repeats:
   closes the gate. A breach never lengthens a streak, even if it's late.
 - A streak never exceeds the number of different windows that had enough samples, and a single good
   window can't open a gate that requires more.
-- No method that edits a gate changes its policy, forgets a breach, or drops a window from the streak
-  without a breach at or after it. None that you can call changes a gate without a reading.
+- A gate keeps its policy and never forgets a breach. A window joins the streak only with a good
+  reading, and leaves it only for a breach at or after it.
 - A report's fields give the gate's true state, and the right reason.
 - `evaluate` asks the lookup just once, for the policy's metric and that window, and records its
   answer. If the lookup fails, you get its own failure, and the gate is unchanged. This is proved for

@@ -43,6 +43,8 @@ pub type Reason =
 // Where a gate stands once it has been told of a window.
 pub data Report { policy: Policy, window: Int, is_open: Bool, streak: Int, reason: Reason }
 
+data Evidence { window: Int, reading: Reading }
+
 // The streak of one policy. Windows are numbered by the caller, and a later one has a larger
 // number.
 pub type Gate {
@@ -54,10 +56,30 @@ pub type Gate {
   counted: Set<Int>,
   // The same windows, so that a breach finds those that it ends without visiting the rest.
   oldest_first: Heap<Int>,
+  // These two are only for the claims: the first policy, and each reading that changed the gate.
+  made_with: ProofOnly<Policy>,
+  evidence: ProofOnly<List<Evidence>> = proof_only([]),
 }
   claim every window in @counted { is_after(window, @last_breach) }
   claim every window in @counted { @oldest_first.items().has(window) }
   claim is_heap(@oldest_first.items(), is_older)
+
+  // A gate stands where its readings put it, under its first policy. These bind any code that
+  // builds or changes a gate, and not just its methods.
+  claim identical(@policy, @made_with)
+  claim every window in @counted {
+    any seen in @evidence { seen.window == window and is_good(@policy, seen.reading) }
+  }
+
+  claim if @last_breach is some(breach) {
+    any seen in @evidence { seen.window == breach and is_breach(@policy, seen.reading) }
+  }
+
+  claim every seen in @evidence {
+    if is_after(seen.window, @last_breach) {
+      is_good(@policy, seen.reading) and @counted.has(seen.window)
+    }
+  }
 
   // The rules below also bind any method that's added later. A streak only means something under
   // the policy that counted it.
@@ -80,7 +102,13 @@ pub fn Gate.new(take policy: Policy) -> Gate {
   claim identical(result.policy, old policy) and result.last_breach is none
   claim result.streak() == 0 and not result.is_open()
 
-  Gate { policy, last_breach: none, counted: Set(), oldest_first: Heap() }
+  Gate {
+    made_with: proof_only(policy),
+    policy,
+    last_breach: none,
+    counted: Set(),
+    oldest_first: Heap(),
+  }
 }
 
 pub fn Gate.streak(self) -> Int {
@@ -150,11 +178,8 @@ pub fn Gate.record(edit self, window: Int, reading: Reading?) -> Report {
 
   reason = @reason_for(window, reading)
   match reason {
-    :advanced(_) => {
-      @counted.add(window)
-      @oldest_first.push(window, is_older)
-    }
-    :broke_threshold(_) => @reset_at(window)
+    :advanced(found) => @count(window, found)
+    :broke_threshold(found) => @reset_at(window, found)
     :no_data | :too_few_samples(_) | :already_counted(_) | :superseded(_) => {}
   }
 
@@ -169,9 +194,19 @@ fn Gate.reason_for(self, window: Int, reading: Reading?) -> Reason {
   if @counted.has(window) { :already_counted(found) } else { :advanced(found) }
 }
 
+fn Gate.count(edit self, window: Int, reading: Reading) {
+  proved require is_good(@policy, reading) and is_after(window, @last_breach)
+
+  @counted.add(window)
+  @oldest_first.push(window, is_older)
+  @evidence = proof_only(@evidence + [Evidence { window, reading }])
+}
+
 // Starts the streak again from just after this window. If the window is late, those that followed
 // it stay counted.
-fn Gate.reset_at(edit self, window: Int) {
+fn Gate.reset_at(edit self, window: Int, reading: Reading) {
+  proved require is_breach(@policy, reading)
+
   if not @is_after_last_breach(window) { return }
   while @oldest_first.peek() is some(oldest) and oldest <= window {
     invariant is_heap(@oldest_first.items(), is_older)
@@ -186,6 +221,7 @@ fn Gate.reset_at(edit self, window: Int) {
   }
 
   @last_breach = window
+  @evidence = proof_only(@evidence + [Evidence { window, reading }])
 }
 
 fn is_older(window: Int, other: Int) -> Bool { window < other }
@@ -238,7 +274,11 @@ fn explain(reason: Reason, policy: Policy) -> Text {
 // The claims are written in terms of these definitions. They repeat the code's tests on purpose, so
 // that a slip in one doesn't change the other.
 
-pub spec fn Gate.streak_windows(self) -> [Int] { @counted.keys() }
+pub spec fn Gate.streak_windows(self) -> [Int] {
+  claim every window: Int { result.has(window) == @counted.has(window) }
+
+  @counted.keys()
+}
 
 // Whether a window is later than all those that have had enough samples.
 pub spec fn Gate.is_newest(self, window: Int) -> Bool {
