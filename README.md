@@ -64,8 +64,7 @@ A Report has `policy`, `window`, `is_open`, `streak` and `reason`, and prints as
   at its place in time. So a late breach leaves the good windows that came after it in the streak.
 - **The lookup is `readonly`.** It may read files, call a port's `readonly` operations, print and
   log. The compiler refuses one that changes your gates, your variables or the outside world. That
-  rules out HTTP requests too, so fetch those first and call `record`. Use `record` too if a lookup
-  makes a gate of its own, since a lookup can't call `evaluate`.
+  rules out HTTP requests too, so fetch those first and call `record`.
 - **A gate keeps its policy.** You can read `gate.policy`, but not change it. For another policy,
   make a new gate and evaluate the windows again.
 - **A gate lives in memory.** After a restart, evaluate the rollout's windows again. It keeps the
