@@ -50,7 +50,7 @@ A Report has `policy`, `window`, `is_open`, `streak` and `reason`, and prints as
 | Reason | The window | The streak |
 |-|-|-|
 | `:advanced` | met the threshold with enough samples | grows by one |
-| `:broke_threshold` | had enough samples, and didn't meet it | starts again from zero after this window |
+| `:broke_threshold` | had enough samples, and didn't meet it | loses this window and all earlier ones |
 | `:no_data` | had no reading | is unchanged |
 | `:too_few_samples` | had fewer than the minimum, whatever its value | is unchanged |
 | `:already_counted` | is good, and was in the streak already | is unchanged |
@@ -58,17 +58,19 @@ A Report has `policy`, `window`, `is_open`, `streak` and `reason`, and prints as
 
 ## Using it well
 - **Number your windows in time order,** by any Ints, such as their start times. Evaluate a window
-  once it has ended.
+  once it has ended. Don't let windows overlap, or one lucky stretch will count several times.
 - **To pick up late data, evaluate the window again.** The gate knows only what it's been told, so a
   window that you skip is one without data. Order and repeats don't matter: each window counts once,
-  at its place in time. So a late breach leaves the good windows that came after it in the streak.
+  at its place in time. So a late breach leaves the good windows that came after it in the streak,
+  and the gate may stay open. Go by `is_open`, and not by the reason.
 - **The lookup is `readonly`.** It may read files, call a port's `readonly` operations, print and
   log. The compiler refuses one that changes your gates, your variables or the outside world. That
   rules out HTTP requests too, so fetch those first and call `record`.
 - **A gate keeps its policy.** You can read `gate.policy`, but not change it. For another policy,
   make a new gate and evaluate the windows again.
-- **A gate lives in memory.** After a restart, evaluate the rollout's windows again. It keeps the
-  number of each window in its streak. In any order, a million windows take about a second.
+- **A gate lives in memory.** After a restart, evaluate the rollout's windows again. The new gate
+  won't know of a breach that your store has since corrected or dropped. A gate keeps the number of
+  each window in its streak, and a million windows take about a second, in any order.
 
 ## What's proved
 For any policy, and any windows in any order, with any repeats:
