@@ -1,30 +1,7 @@
 # Notes
 
 ## Open questions
-SPEC.md leaves these open. Each has the answer that the package gives today.
-
-- **Where does a late window count?** At its own place in time, and not when it arrives. If window 3
-  turns out to have broken the threshold after 4 and 5 were counted, the streak is reset to zero as
-  of window 3, so it's now 2. The other reading of SPEC.md would discard 4 and 5 too. Today a
-  report can say "open" of a window that broke the threshold, and a good window that was wrongly
-  numbered far in the future outlasts every real breach.
-- **Can a window's result be revised?** Only for the worse. A counted window that later breaks the
-  threshold resets the streak, but one that broke it never counts, whatever it shows later.
-  Otherwise a tool could keep asking until it was lucky. A counted window that's corrected to too
-  few samples stays counted, since SPEC.md says that such a window doesn't reset the streak. It
-  could be taken out instead.
-- **Is a value of NaN missing data?** Not if the window has enough samples. It doesn't meet the
-  threshold, so it resets the streak.
-- **Is an infinite value a broken metric?** No, it's compared like any other number. So a rate that
-  was divided by zero meets every `:at_least`, and can open a gate. It could be a breach, as NaN is.
-- **Does an open gate stay open?** Until a window breaks the threshold. Missing data never closes
-  it, however long that lasts, since SPEC.md says that it doesn't reset the streak.
-- **May a lookup query a store over HTTP?** No. SPEC.md asks for a `readonly` lookup that may query
-  stores, and Stet counts an HTTP request as a change. Such a caller fetches first and calls
-  `record`. Dropping `readonly` would allow it, but a lookup could then change anything but the gate
-  that called it.
-- **Should a gate or a policy be saved?** Neither can be written as JSON. A caller builds policies
-  from its own records, and a restart forgets a breach that the store no longer shows.
+None.
 
 ## Rules that must always hold
 1. My gate is open exactly when its streak has reached the required run.
@@ -37,11 +14,46 @@ SPEC.md leaves these open. Each has the answer that the package gives today.
 6. No good window since the last reset is lost, even if it arrives late.
 7. My lookup can't change the gate or the outside world, and if it fails, the gate stays as it was.
 8. My gate keeps the policy that it was made with, and only a window's reading changes its streak.
+9. My rollout is ready only if every gate has its required run with no gap inside it whose data may
+   still come.
+10. No ended window is passed over: a verdict rests on having asked about every one, for every
+    policy, and none is given up before its wait is over.
+11. Each gate in my rollout keeps every rule of a gate, and only a poll that succeeds changes it.
+
+A gate's rules are about the readings that it's told of. A rollout doesn't ask about a final window,
+so its gates never hear of data that comes after that.
 
 ## Other rules
+### Gates
+- A late window counts at its own place in time. If window 3 turns out to have broken the threshold
+  after 4 and 5 were counted, the streak is now 2.
+- A window is revised only for the worse. A counted window that later breaks the threshold resets
+  the streak, but one that broke it never counts, whatever it shows later.
+- A counted window stays counted if it's later reported with no data, or too few samples.
+- NaN with enough samples is a breach. Infinity is compared like any other number.
+- Silence never closes a gate, however long it lasts.
+- A lookup is read-only, so it can't make an HTTP request.
 - A streak keeps growing after the gate opens, so a report may say "streak 5 of 2".
-- A counted window stays counted if it's later reported with no data.
 - A limit may be infinite.
 - A breach that's no later than the latest one is reported as a breach, and changes nothing.
-- A printed report shows a line break or another control character in its metric as U+FFFD. The
-  lookup gets the name as it is.
+- A printed report or verdict shows a line break or another control character in a metric as U+FFFD.
+  The lookup gets the name as it is.
+
+### Rollouts
+- A rollout has one or more policies, each with its own new gate, a first window, a step of at least
+  1 and a wait of at least 0. Anything else is refused, without a panic.
+- Its windows are first, first + step and so on, as far as an Int goes. A poll ends those up to its
+  number, and a number lower than an earlier poll's counts as the earlier one.
+- Policy by policy, and oldest window first, a poll asks once about each ended window that isn't
+  final. A window is final once it's been asked about with at least the wait's count of later
+  windows ended.
+- If the lookup fails, the poll asks no more and fails with that failure. The whole rollout is as it
+  was, so that poll's number doesn't count either.
+- A gate awaits a window that has ended, isn't final, has never had enough samples, and is later
+  than that gate's latest breach.
+- A gate that isn't open is closed. An open one is clear if its streak includes the required run
+  with no awaited window between its first and last, and otherwise it's waiting.
+- A rollout is ready exactly when every gate is clear. A later breach can put it back on hold.
+- A poll that asks little is quick, however long the rollout has run.
+- Nothing is saved. After a restart, a new rollout catches up in one poll, from what the store shows
+  by then.
