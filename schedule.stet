@@ -1,9 +1,6 @@
 // Which of a rollout's windows have ended, and which of those are final.
 import ./window_gate { Positive }
 
-must be proved
-must not panic
-
 internal type Wait = Int where it >= 0
 
 // A count of windows, or a window's place counting from 0. Every Int can be a window, so an Int

@@ -6,6 +6,11 @@ must be proved
 must not panic
 
 import printf
+import ./rollout
+
+pub type Rollout = rollout.Rollout
+pub type RolloutError = rollout.RolloutError
+pub type Poll = rollout.Poll
 
 // A required run of 0 would open a gate without evidence, and a minimum of 0 samples would let an
 // empty window count.

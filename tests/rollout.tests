@@ -1,0 +1,142 @@
+// Uses a rollout as a caller does.
+import window_gate { Policy, Poll, Reading, Rollout, RolloutError }
+
+const smallest = Int.min_value()
+const largest = Int.max_value()
+
+const errors = Policy {
+  metric: "error_rate",
+  threshold: :at_most(0.01),
+  min_samples: 100,
+  required_run: 3,
+}
+
+const uptime = Policy {
+  metric: "uptime",
+  threshold: :at_least(99.9),
+  min_samples: 30,
+  required_run: 2,
+}
+
+const good = Reading { value: 0.004, samples: 500 }
+const bad = Reading { value: 0.05, samples: 500 }
+
+// The lookup goes through a port so that the tests can see its questions.
+port Questions {
+  note(metric: Str, window: Int) readonly
+}
+
+data StoreDown { window: Int }
+
+type Store { rows: Map<(Text, Int), Reading> = Map(), down_at: (Text, Int)? = none }
+
+fn Store.put(edit self, policy: Policy, windows: [Int], reading: Reading) {
+  for window in windows { @rows[(policy.metric, window)] = reading }
+}
+
+fn Store.look_up(self, metric: Str, window: Int) -> Reading? {
+  Questions.note(metric, window)
+  key: (Text, Int) = (metric, window)
+  if @down_at == key { fail StoreDown { window } }
+  @rows.get(key)
+}
+
+fn questions_since(earlier: Int) -> List<(Text, Int)> {
+  Questions.note.calls[earlier..].map(call => (call.args.metric, call.args.window))
+}
+
+// Polls, and expects each of the policies in turn to be asked and reported on for these windows.
+fn poll_asking(
+  edit rollout: Rollout,
+  now: Int,
+  store: Store,
+  policies: [Policy],
+  windows: [Int],
+) -> Poll {
+  earlier = Questions.note.calls.size
+  poll = rollout.poll(now, (metric, window) => store.look_up(metric, window))
+  expected = policies.flat_map(policy => windows.map(window => (policy, window)))
+  expect poll.reports.map(report => (report.policy, report.window)) == expected
+  expect questions_since(earlier) == expected.map(((policy, window)) => (policy.metric, window))
+  poll
+}
+
+test "a rollout with no policies, or a number out of range, is refused" {
+  expect Rollout.new([], first: 1, step: 1, wait: 2) fails :no_policies
+  expect Rollout.new([errors], first: 1, step: each(0, smallest), wait: 2) fails :step_below_one
+  expect Rollout.new([errors], first: 1, step: 1, wait: each(-1, smallest)) fails :negative_wait
+}
+
+test "a refusal says what's wrong" {
+  expect RolloutError.all.map(error => "{error}") == [
+    "a rollout needs at least one policy",
+    "a rollout's step must be at least 1",
+    "a rollout's wait must be at least 0",
+  ]
+}
+
+test "a poll picks up a breach that came late" {
+  var rollout = Rollout.new([errors], first: 1, step: 1, wait: 2), store = Store {}
+  store.put(errors, [1, 2, 4], good)
+  first = poll_asking(edit rollout, 4, store, [errors], [1, 2, 3, 4])
+  expect first.reports[3].is_open
+
+  store.put(errors, [3], bad)
+  store.put(errors, [5], good)
+  second = poll_asking(edit rollout, 5, store, [errors], [3, 4, 5])
+  expect second.reports.map(report => report.reason)
+    == [:broke_threshold(bad), :already_counted(good), :advanced(good)]
+}
+
+test "two policies for one metric each get a gate, and a question" {
+  strict = Policy { ..errors, threshold: :at_most(0.001) }
+  policies = [errors, strict, errors]
+  var rollout = Rollout.new(policies, first: 1, step: 1, wait: 2), store = Store {}
+  store.put(errors, [1, 2], good)
+  poll = poll_asking(edit rollout, 2, store, policies, [1, 2])
+  expect poll.reports.map(report => report.streak) == [1, 2, 0, 0, 1, 2]
+}
+
+test "a poll that fails asks no more, and leaves the whole rollout as it was" {
+  var rollout = Rollout.new([errors, uptime], first: 1, step: 1, wait: 2)
+  var store = Store { down_at: ("uptime", 2) }
+  store.put(errors, [1, 2, 3], good)
+  expect rollout.poll(3, (metric, window) => store.look_up(metric, window)) fails StoreDown {
+    window: 2,
+  }
+
+  expect questions_since(0)
+    == [("error_rate", 1), ("error_rate", 2), ("error_rate", 3), ("uptime", 1), ("uptime", 2)]
+
+  poll = poll_asking(edit rollout, 1, store, [errors, uptime], [1])
+  expect poll.reports[0].reason == :advanced(good)
+}
+
+test "a lookup's failure comes at once, even if every Int has ended" {
+  var rollout = Rollout.new([errors], first: smallest, step: 1, wait: 2)
+  store = Store { down_at: ("error_rate", smallest + 1) }
+  expect rollout.poll(largest, (metric, window) => store.look_up(metric, window)) fails StoreDown {
+    ..,
+  }
+
+  expect Questions.note.calls.size == 2
+}
+
+test "windows are a step apart, and with no wait each is asked about once" {
+  var rollout = Rollout.new([errors], first: 600, step: 300, wait: 0), store = Store {}
+  store.put(errors, [600, 900, 1200], good)
+  _ = poll_asking(edit rollout, 599, store, [errors], [])
+  _ = poll_asking(edit rollout, 1250, store, [errors], [600, 900, 1200])
+  _ = poll_asking(edit rollout, 700, store, [errors], [])
+}
+
+test "the first window, the step and the wait can be any size" {
+  var rollout = Rollout.new([errors], first: smallest, step: largest, wait: largest)
+  _ = poll_asking(edit rollout, largest, Store {}, [errors], [smallest, -1, largest - 1])
+}
+
+test "the largest Int can be a window, and none follows it" {
+  var rollout = Rollout.new([errors], first: largest - 1, step: 1, wait: 1)
+  _ = poll_asking(edit rollout, largest, Store {}, [errors], [largest - 1, largest])
+  _ = poll_asking(edit rollout, each(smallest, largest), Store {}, [errors], [largest])
+}
