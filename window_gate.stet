@@ -11,6 +11,9 @@ import ./rollout
 pub type Rollout = rollout.Rollout
 pub type RolloutError = rollout.RolloutError
 pub type Poll = rollout.Poll
+pub type Verdict = rollout.Verdict
+pub type GateVerdict = rollout.GateVerdict
+pub type Standing = rollout.Standing
 
 // A required run of 0 would open a gate without evidence, and a minimum of 0 samples would let an
 // empty window count.
@@ -231,7 +234,9 @@ fn Gate.reset_at(edit self, window: Int, reading: Reading) {
 
 fn is_older(window: Int, other: Int) -> Bool { window < other }
 
-fn Gate.is_after_last_breach(self, window: Int) -> Bool {
+internal fn Gate.has_counted(self, window: Int) -> Bool { @counted.has(window) }
+
+internal fn Gate.is_after_last_breach(self, window: Int) -> Bool {
   breach = @last_breach else return true
   window > breach
 }

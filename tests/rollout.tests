@@ -1,5 +1,5 @@
 // Uses a rollout as a caller does.
-import window_gate { Policy, Poll, Reading, Rollout, RolloutError }
+import window_gate { Policy, Poll, Reading, Rollout, RolloutError, Verdict, GateVerdict }
 
 const smallest = Int.min_value()
 const largest = Int.max_value()
@@ -45,6 +45,10 @@ fn questions_since(earlier: Int) -> List<(Text, Int)> {
   Questions.note.calls[earlier..].map(call => (call.args.metric, call.args.window))
 }
 
+fn poll_store(edit rollout: Rollout, now: Int, store: Store) -> Poll {
+  rollout.poll(now, (metric, window) => store.look_up(metric, window))
+}
+
 // Polls, and expects each of the policies in turn to be asked and reported on for these windows.
 fn poll_asking(
   edit rollout: Rollout,
@@ -54,12 +58,15 @@ fn poll_asking(
   windows: [Int],
 ) -> Poll {
   earlier = Questions.note.calls.size
-  poll = rollout.poll(now, (metric, window) => store.look_up(metric, window))
+  poll = poll_store(edit rollout, now, store)
   expected = policies.flat_map(policy => windows.map(window => (policy, window)))
   expect poll.reports.map(report => (report.policy, report.window)) == expected
   expect questions_since(earlier) == expected.map(((policy, window)) => (policy.metric, window))
+  expect poll.verdict == rollout.verdict()
   poll
 }
+
+fn printed(verdict: Verdict) -> Text { "{verdict}".replace("\n", " / ") }
 
 test "a rollout with no policies, or a number out of range, is refused" {
   expect Rollout.new([], first: 1, step: 1, wait: 2) fails :no_policies
@@ -75,17 +82,81 @@ test "a refusal says what's wrong" {
   ]
 }
 
-test "a poll picks up a breach that came late" {
+test "a gate that opens across a late window waits, and a poll picks up its breach" {
   var rollout = Rollout.new([errors], first: 1, step: 1, wait: 2), store = Store {}
   store.put(errors, [1, 2, 4], good)
   first = poll_asking(edit rollout, 4, store, [errors], [1, 2, 3, 4])
   expect first.reports[3].is_open
+  expect printed(first.verdict) == "hold / error_rate: waiting, streak 3 of 3 (awaiting 3)"
 
   store.put(errors, [3], bad)
   store.put(errors, [5], good)
   second = poll_asking(edit rollout, 5, store, [errors], [3, 4, 5])
   expect second.reports.map(report => report.reason)
     == [:broke_threshold(bad), :already_counted(good), :advanced(good)]
+  expect printed(second.verdict) == "hold / error_rate: closed, streak 2 of 3"
+}
+
+test "a window is given up once its wait is over" {
+  var rollout = Rollout.new([errors], first: 1, step: 1, wait: 2), store = Store {}
+  store.put(errors, [1, 2, 4], good)
+  _ = poll_store(edit rollout, 4, store)
+  expect printed(poll_store(edit rollout, 5, store).verdict)
+    == "ready / error_rate: clear, streak 3 of 3 (awaiting 5)"
+
+  store.put(errors, [3], bad)
+  expect printed(poll_asking(edit rollout, 6, store, [errors], [4, 5, 6]).verdict)
+    == "ready / error_rate: clear, streak 3 of 3 (awaiting 5, 6)"
+}
+
+test "a gap after the run doesn't hold a rollout, until it turns out to be a breach" {
+  var rollout = Rollout.new([errors], first: 1, step: 1, wait: 2), store = Store {}
+  store.put(errors, [1, 2, 3, 5], good)
+  store.put(errors, [4], Reading { ..bad, samples: 7 })
+  expect printed(poll_store(edit rollout, 5, store).verdict)
+    == "ready / error_rate: clear, streak 4 of 3 (awaiting 4)"
+
+  store.put(errors, [4], bad)
+  expect printed(poll_asking(edit rollout, 5, store, [errors], [4, 5]).verdict)
+    == "hold / error_rate: closed, streak 1 of 3"
+}
+
+test "the run may lie before, between or after the gaps, but not across one" {
+  cases: List<(List<Int>, Text)> = [
+    ([1, 2, 3, 5, 7], "ready / error_rate: clear, streak 5 of 3 (awaiting 4, 6)"),
+    ([1, 3, 4, 5, 7], "ready / error_rate: clear, streak 5 of 3 (awaiting 2, 6)"),
+    ([1, 3, 5, 6, 7], "ready / error_rate: clear, streak 5 of 3 (awaiting 2, 4)"),
+    ([1, 2, 4, 5, 7], "hold / error_rate: waiting, streak 5 of 3 (awaiting 3, 6)"),
+  ]
+
+  for (windows, expected) in cases {
+    var rollout = Rollout.new([errors], first: 1, step: 1, wait: 7), store = Store {}
+    store.put(errors, windows, good)
+    expect printed(poll_store(edit rollout, 7, store).verdict) == expected
+  }
+}
+
+test "a rollout is ready only when every gate is clear" {
+  policies = [errors, uptime]
+  var rollout = Rollout.new(policies, first: 1, step: 1, wait: 5), store = Store {}
+  store.put(errors, [1, 2, 3, 4], good)
+  store.put(uptime, [2], Reading { value: 99.0, samples: 60 })
+  first = poll_asking(edit rollout, 4, store, policies, [1, 2, 3, 4])
+  expect "{first.verdict}"
+    == "hold\nerror_rate: clear, streak 4 of 3\nuptime: closed, streak 0 of 2 (awaiting 3, 4)"
+  expect first.verdict == Verdict {
+    is_ready: false,
+    gates: [
+      GateVerdict { policy: errors, standing: :clear, streak: 4, awaited: [] },
+      GateVerdict { policy: uptime, standing: :closed, streak: 0, awaited: [3, 4] },
+    ],
+  }
+
+  store.put(errors, [3], bad)
+  store.rows.swap_remove((errors.metric, 4))
+  store.put(uptime, [3, 4], Reading { value: 100.0, samples: 60 })
+  expect printed(poll_store(edit rollout, 4, store).verdict)
+    == "hold / error_rate: closed, streak 1 of 3 / uptime: clear, streak 2 of 2"
 }
 
 test "two policies for one metric each get a gate, and a question" {
@@ -101,42 +172,49 @@ test "a poll that fails asks no more, and leaves the whole rollout as it was" {
   var rollout = Rollout.new([errors, uptime], first: 1, step: 1, wait: 2)
   var store = Store { down_at: ("uptime", 2) }
   store.put(errors, [1, 2, 3], good)
-  expect rollout.poll(3, (metric, window) => store.look_up(metric, window)) fails StoreDown {
-    window: 2,
-  }
-
+  expect poll_store(edit rollout, 3, store) fails StoreDown { window: 2 }
   expect questions_since(0)
     == [("error_rate", 1), ("error_rate", 2), ("error_rate", 3), ("uptime", 1), ("uptime", 2)]
+  expect printed(rollout.verdict())
+    == "hold / error_rate: closed, streak 0 of 3 / uptime: closed, streak 0 of 2"
 
   poll = poll_asking(edit rollout, 1, store, [errors, uptime], [1])
   expect poll.reports[0].reason == :advanced(good)
+  expect printed(poll.verdict)
+    == "hold / error_rate: closed, streak 1 of 3 / uptime: closed, streak 0 of 2 (awaiting 1)"
 }
 
 test "a lookup's failure comes at once, even if every Int has ended" {
   var rollout = Rollout.new([errors], first: smallest, step: 1, wait: 2)
   store = Store { down_at: ("error_rate", smallest + 1) }
-  expect rollout.poll(largest, (metric, window) => store.look_up(metric, window)) fails StoreDown {
-    ..,
-  }
-
+  expect poll_store(edit rollout, largest, store) fails StoreDown { .. }
   expect Questions.note.calls.size == 2
 }
 
 test "windows are a step apart, and with no wait each is asked about once" {
   var rollout = Rollout.new([errors], first: 600, step: 300, wait: 0), store = Store {}
   store.put(errors, [600, 900, 1200], good)
-  _ = poll_asking(edit rollout, 599, store, [errors], [])
-  _ = poll_asking(edit rollout, 1250, store, [errors], [600, 900, 1200])
-  _ = poll_asking(edit rollout, 700, store, [errors], [])
+  early = poll_asking(edit rollout, 599, store, [errors], [])
+  expect printed(early.verdict) == "hold / error_rate: closed, streak 0 of 3"
+  later = poll_asking(edit rollout, 1250, store, [errors], [600, 900, 1200])
+  expect printed(later.verdict) == "ready / error_rate: clear, streak 3 of 3"
+  expect poll_asking(edit rollout, 700, store, [errors], []).verdict == later.verdict
 }
 
 test "the first window, the step and the wait can be any size" {
   var rollout = Rollout.new([errors], first: smallest, step: largest, wait: largest)
-  _ = poll_asking(edit rollout, largest, Store {}, [errors], [smallest, -1, largest - 1])
+  poll = poll_asking(edit rollout, largest, Store {}, [errors], [smallest, -1, largest - 1])
+  awaited = "-9223372036854775808, -1, 9223372036854775806"
+  expect printed(poll.verdict) == "hold / error_rate: closed, streak 0 of 3 (awaiting {awaited})"
 }
 
 test "the largest Int can be a window, and none follows it" {
   var rollout = Rollout.new([errors], first: largest - 1, step: 1, wait: 1)
   _ = poll_asking(edit rollout, largest, Store {}, [errors], [largest - 1, largest])
   _ = poll_asking(edit rollout, each(smallest, largest), Store {}, [errors], [largest])
+}
+
+test "a verdict has one line for each policy, even if a metric's name hasn't" {
+  rollout = Rollout.new([Policy { ..errors, metric: "errors\nready" }], first: 1, step: 1, wait: 2)
+  expect "{rollout.verdict()}" == "hold\nerrors\u{fffd}ready: closed, streak 0 of 3"
 }
