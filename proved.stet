@@ -1,7 +1,7 @@
-// The rules about a gate's whole life. This file is only here for its proofs, and the package's
-// users can't import it.
+// The rules about a gate's whole life, and about lookups that fail. This file is only here for its
+// proofs, and the package's users can't import it.
 import ./window_gate {
-  Gate, Policy, Reading, Report, is_after, is_breach, is_good, is_sampled, is_step,
+  Gate, Policy, Poll, Reading, Report, Rollout, is_after, is_breach, is_good, is_sampled, is_step,
 }
 
 must be proved
@@ -100,6 +100,25 @@ pub fn evaluate_or_fail(edit gate: Gate, arrival: Arrival, outage: LookupFailed?
 fn look_up(arrival: Arrival, outage: LookupFailed?) -> Reading? {
   if outage is some(failure) { fail failure }
   arrival.reading
+}
+
+// Gives `poll` a lookup that can answer anything to each question, or fail at any.
+pub fn poll_or_fail(
+  edit rollout: Rollout,
+  now: Int,
+  store: Map<(Text, Int), Reading>,
+  outages: Set<(Text, Int)>,
+  failure: LookupFailed,
+) -> Poll {
+  // The caller gets the lookup's own failure, and the rollout that it had.
+  claim if fails LookupFailed { code } { identical(rollout, old rollout) and code == failure.code }
+
+  claim if outages.size == 0 { succeeds }
+
+  rollout.poll(now, (metric, window) => {
+    if outages.has((metric, window)) { fail failure }
+    store.get((metric, window))
+  })
 }
 
 // Lists each window that had enough samples, just once.

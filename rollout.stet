@@ -1,7 +1,7 @@
 // Judges a release by several gates, and asks again about windows whose data may be late.
 import printf
-import ./schedule { Position, Schedule, Wait }
-import ./window_gate { Gate, Policy, Positive, Reading, Report }
+import ./schedule { Schedule, Wait, is_rising }
+import ./window_gate { Gate, Policy, Positive, Reading, Report, is_after, is_breach, is_good }
 
 // Why a rollout couldn't be made.
 pub type RolloutError = no_policies | step_below_one | negative_wait
@@ -23,18 +23,66 @@ pub data Poll { reports: List<Report>, verdict: Verdict }
 
 data Answer { window: Int, reading: Reading? }
 
+// A gate and, only for the claims, every answer that the lookup has given for it.
+type Track { gate: Gate, answers: ProofOnly<List<Answer>> = proof_only([]) }
+  // The gate stands where those answers put it.
+  claim every window in @gate.streak_windows() {
+    any answer in @answers {
+      answer.window == window and is_good(@gate.policy, answer.reading)
+    }
+  }
+
+  claim if @gate.last_breach is some(breach) {
+    any answer in @answers {
+      answer.window == breach and is_breach(@gate.policy, answer.reading)
+    }
+  }
+
+  claim every answer in @answers {
+    if is_after(answer.window, @gate.last_breach) {
+      not is_breach(@gate.policy, answer.reading)
+        and if is_good(@gate.policy, answer.reading) { @gate.streak_windows().has(answer.window) }
+    }
+  }
+
 // A gate for each policy, and the windows that they share.
-pub type Rollout { gates: List<Gate>, schedule: Schedule }
+pub type Rollout { tracks: List<Track>, schedule: Schedule }
+  claim @tracks.size >= 1
+
+  // Each gate has been told of every window that has ended, and of no other.
+  claim every track in @tracks {
+    every window: Int {
+      was_asked(track.answers, window) == @schedule.has_ended(window)
+    }
+  }
+
+  // These also bind any method that's added later.
+  claim every method { identical(self, old self) or (succeeds and ask returned _) }
+  claim every method {
+    @tracks.size == (old @tracks).size
+      and every at, track in @tracks { identical(track.gate.policy, (old @tracks)[at].gate.policy) }
+  }
 
 // The windows are first, first + step, and so on. Polls ask about each one until `wait` later ones
 // have ended.
 pub fn Rollout.new(policies: [Policy], first: Int, step: Int, wait: Int) -> Rollout
     fails RolloutError {
+  claim fails == (policies.size == 0 or step < 1 or wait < 0)
+  claim if succeeds {
+    result.schedule.first == first
+      and result.schedule.step == step
+      and result.schedule.wait == wait
+      and result.tracks.size == policies.size
+      and every at, track in result.tracks {
+        identical(track.gate.policy, policies[at]) and track.answers.size == 0
+      }
+  }
+
   if policies.is_empty() { fail :no_policies }
   valid_step = Positive.of(step) else fail :step_below_one
   valid_wait = Wait.of(wait) else fail :negative_wait
   Rollout {
-    gates: policies.map(policy => Gate.new(policy)),
+    tracks: policies.map(policy => Track { gate: Gate.new(policy) }),
     schedule: Schedule.new(first, valid_step, valid_wait),
   }
 }
@@ -46,43 +94,119 @@ pub fn Rollout.poll<E>(
   now: Int,
   lookup: readonly fn(metric: Str, window: Int) -> Reading? fails E,
 ) -> Poll fails E {
+  claim fails == (ask failed _)
+  claim before ask(_, _, _) { ask never failed }
+  claim if fails { identical(self, old self) }
+  claim if succeeds {
+    identical(@schedule, (old @schedule).advanced_to(now)) and @tracks.size == (old @tracks).size
+  }
+
+  // Each gate is told what the lookup said of each window that was due, and nothing else.
+  claim if succeeds {
+    every at, track in @tracks {
+      before = (old @tracks)[at]
+      identical(track.gate.policy, before.gate.policy)
+        and track.answers.size >= before.answers.size
+        and identical(track.answers[..before.answers.size], before.answers)
+        and is_round(track.answers[before.answers.size..], old @schedule, @schedule)
+        and came_from_lookup(track.answers[before.answers.size..], track.gate.policy.metric)
+    }
+  }
+
   // All the questions come before any change, so a failure leaves nothing to undo. Copying the
   // gates to undo it would cost as much as their streaks are long.
   schedule = @schedule.advanced_to(now)
-  var answers = List<List<Answer>>()
-  for gate in @gates {
-    answers.push(ask_about(gate.policy.metric, schedule, @schedule.final_count(), lookup))
+  var rounds = List<List<Answer>>()
+  for at, track in @tracks {
+    invariant rounds.size == at
+    invariant at == 0 or schedule.ended_count <= @schedule.final_count() or ask returned _
+    invariant every round in rounds { round.size == schedule.ended_count - @schedule.final_count() }
+    invariant every round in rounds { is_round(round, @schedule, schedule) }
+    invariant every i, round in rounds { came_from_lookup(round, @tracks[i].gate.policy.metric) }
+
+    rounds.push(ask_round(track.gate.policy.metric, @schedule, schedule, lookup))
   }
 
   var reports = List<Report>()
-  for at, edit gate in @gates {
-    for answer in answers[at] { reports.push(gate.record(answer.window, answer.reading)) }
+  for at, edit track in @tracks {
+    invariant if schedule.ended_count <= @schedule.final_count() { identical(@tracks, old @tracks) }
+
+    track.record(rounds[at], edit reports)
   }
 
   @schedule = schedule
   Poll { reports, verdict: @verdict() }
 }
 
-// Asks about the ended windows from this position on, oldest first.
-fn ask_about<E>(
+// Asks about each window that has ended and wasn't final before this poll, oldest first.
+fn ask_round<E>(
   metric: Str,
-  schedule: Schedule,
-  from: Position,
+  before: Schedule,
+  after: Schedule,
   lookup: readonly fn(Str, Int) -> Reading? fails E,
 ) -> List<Answer> fails E {
+  proved require after.first == before.first and after.step == before.step
+  claim fails == (ask failed _)
+  claim if succeeds {
+    result.size == max(after.ended_count - before.final_count(), 0)
+  }
+
+  claim if succeeds { result.size == 0 or ask returned _ }
+  claim if succeeds {
+    is_round(result, before, after) and came_from_lookup(result, metric)
+  }
+
   var answers = List<Answer>()
-  for position in from..schedule.ended_count {
-    window = schedule.window(position)
-    answers.push(Answer { window, reading: lookup(metric, window) })
+  for position in before.final_count()..after.ended_count {
+    invariant came_from_lookup(answers, metric)
+    invariant answers.size == position - before.final_count()
+    invariant answers.size == 0 or ask returned _
+    invariant is_rising(answers.map(answer => answer.window))
+    invariant every window: Int {
+      was_asked(answers, window)
+        == (after.is_window(window)
+          and before.final_count() <= after.position_of(window) < position)
+    }
+
+    window = after.window(position)
+    answers.push(Answer { window, reading: ask(metric, window, lookup) })
   }
 
   answers
 }
 
+// A claim can't name the calls of a parameter, so it names this function's.
+fn ask<E>(metric: Str, window: Int, lookup: readonly fn(Str, Int) -> Reading? fails E) -> Reading?
+    fails E {
+  lookup(metric, window)
+}
+
+fn Track.record(edit self, round: [Answer], edit reports: List<Report>) {
+  claim identical(@gate.policy, old @gate.policy)
+  claim identical(@answers, old @answers + round)
+  claim if round.size == 0 { identical(self, old self) }
+
+  for at, answer in round {
+    invariant if at == 0 { identical(self, old self) }
+    invariant identical(@gate.policy, old @gate.policy)
+    invariant identical(@answers, old @answers + round[..at])
+
+    reports.push(@record_one(answer))
+  }
+}
+
+fn Track.record_one(edit self, answer: Answer) -> Report {
+  claim identical(@gate.policy, old @gate.policy)
+  claim identical(@answers, old @answers + [answer])
+
+  @answers = proof_only(@answers + [answer])
+  @gate.record(answer.window, answer.reading)
+}
+
 // Where the rollout stands after its latest poll.
 pub fn Rollout.verdict(self) -> Verdict {
   pending = @schedule.pending()
-  gates = @gates.map(gate => judge(gate, pending))
+  gates = @tracks.map(track => judge(track.gate, pending))
   Verdict { is_ready: gates.all(gate => gate.standing is :clear), gates }
 }
 
@@ -148,6 +272,27 @@ pub RolloutError is Shown {
       :no_policies => "a rollout needs at least one policy"
       :step_below_one => "a rollout's step must be at least 1"
       :negative_wait => "a rollout's wait must be at least 0"
+    }
+  }
+}
+
+// The claims are written in terms of these definitions.
+
+spec fn was_asked(answers: [Answer], window: Int) -> Bool {
+  any answer in answers { answer.window == window }
+}
+
+// One answer for each window that has ended and wasn't already final, oldest first.
+spec fn is_round(answers: [Answer], before: Schedule, after: Schedule) -> Bool {
+  is_rising(answers.map(answer => answer.window)) and every window: Int {
+    was_asked(answers, window) == (after.has_ended(window) and not before.is_final(window))
+  }
+}
+
+spec fn came_from_lookup(answers: [Answer], metric: Str) -> Bool {
+  every answer in answers {
+    any ask(asked, window, _) returned reading {
+      asked == metric and window == answer.window and identical(reading, answer.reading)
     }
   }
 }
