@@ -1,7 +1,11 @@
 // Judges a release by several gates, and asks again about windows whose data may be late.
+part proofs/rollout
+
 import printf
 import ./schedule { Schedule, Wait, is_rising }
-import ./window_gate { Gate, Policy, Positive, Reading, Report, is_after, is_breach, is_good }
+import ./window_gate {
+  Gate, Policy, Positive, Reading, Report, is_after, is_breach, is_good, is_sampled,
+}
 
 // Why a rollout couldn't be made.
 pub type RolloutError = no_policies | step_below_one | negative_wait
@@ -100,6 +104,8 @@ pub fn Rollout.poll<E>(
   claim if succeeds {
     identical(@schedule, (old @schedule).advanced_to(now)) and @tracks.size == (old @tracks).size
   }
+
+  claim if succeeds { is_true_verdict(result.verdict, self) }
 
   // Each gate is told what the lookup said of each window that was due, and nothing else.
   claim if succeeds {
@@ -205,12 +211,44 @@ fn Track.record_one(edit self, answer: Answer) -> Report {
 
 // Where the rollout stands after its latest poll.
 pub fn Rollout.verdict(self) -> Verdict {
+  claim is_true_verdict(result, self)
+
+  // A release never goes out on a run that a window whose data may still come could cut in two.
+  claim if result.is_ready {
+    every track in @tracks { has_settled_run(track, @schedule) }
+  }
+
   pending = @schedule.pending()
-  gates = @tracks.map(track => judge(track.gate, pending))
+  var gates = List<GateVerdict>()
+  for at, track in @tracks {
+    invariant gates.size == at
+    invariant every i, gate in gates { is_true_of(gate, @tracks[i], @schedule) }
+    invariant every i, gate in gates {
+      if gate.standing is :clear { has_settled_run(@tracks[i], @schedule) }
+    }
+
+    prove every window in track.gate.streak_windows() { @schedule.has_ended(window) }
+    prove covers_newest(pending, track.gate)
+    gate = judge(track.gate, pending)
+    prove every window: Int {
+      gate.awaited.has(window) == is_awaited(track, @schedule, window)
+    }
+
+    proof clear_is_settled(gate, track, @schedule)
+    gates.push(gate)
+  }
+
   Verdict { is_ready: gates.all(gate => gate.standing is :clear), gates }
 }
 
 fn judge(gate: Gate, pending: [Int]) -> GateVerdict {
+  proved require is_rising(pending) and covers_newest(pending, gate)
+  claim is_true_standing(result, gate)
+  claim is_rising(result.awaited)
+  claim every window: Int {
+    result.awaited.has(window) == (pending.has(window) and lacks(gate, window))
+  }
+
   standing: Standing = if not gate.is_open() {
     :closed
   } else if has_unbroken_run(gate, pending) {
@@ -232,14 +270,32 @@ fn awaits(gate: Gate, window: Int) -> Bool {
 // Whether the streak includes the required run with no awaited window inside it. This walks back
 // through only the pending windows, since the rest of the streak is older than any that's awaited.
 fn has_unbroken_run(gate: Gate, pending: [Int]) -> Bool {
+  proved require is_rising(pending) and covers_newest(pending, gate)
+  claim result == any first: Int {
+    any last: Int { is_whole_run(gate, pending, first, last) }
+  }
+
   var before_gap = gate.streak(), run = 0
-  for window in reverse pending {
+  spec var top = Int.max_value()
+  for at, window in reverse pending {
+    invariant run >= 0 and run <= pending.size - at
+    invariant before_gap == counted_within(gate, Int.min_value(), top)
+    invariant run == if at == pending.size { 0 } else { counted_within(gate, pending[at], top) }
+    invariant every other in pending[..at] { other <= top }
+    invariant every other in pending[at..] { other > top or not lacks(gate, other) }
+    invariant every first: Int {
+      every last: Int {
+        if last > top { not is_whole_run(gate, pending, first, last) }
+      }
+    }
+
     if gate.has_counted(window) {
       run += 1
     } else if awaits(gate, window) {
       if run >= gate.policy.required_run { return true }
       before_gap -= run
       run = 0
+      spec top = window - 1
     }
   }
 
@@ -295,4 +351,83 @@ spec fn came_from_lookup(answers: [Answer], metric: Str) -> Bool {
       asked == metric and window == answer.window and identical(reading, answer.reading)
     }
   }
+}
+
+spec fn was_good(track: Track, window: Int) -> Bool {
+  any answer in track.answers {
+    answer.window == window and is_good(track.gate.policy, answer.reading)
+  }
+}
+
+spec fn is_awaited(track: Track, schedule: Schedule, window: Int) -> Bool {
+  schedule.has_ended(window) and not schedule.is_final(window) and every answer in track.answers {
+    not (is_sampled(track.gate.policy, answer.reading) and answer.window == window)
+      and not (is_breach(track.gate.policy, answer.reading) and answer.window > window)
+  }
+}
+
+spec fn counted_within(gate: Gate, first: Int, last: Int) -> Int {
+  gate.streak_windows().count(window => first <= window <= last)
+}
+
+spec fn is_true_standing(verdict: GateVerdict, gate: Gate) -> Bool {
+  required = gate.policy.required_run
+  has_run = any first: Int {
+    any last: Int {
+      counted_within(gate, first, last) >= required
+        and every window in verdict.awaited { window < first or last < window }
+    }
+  }
+
+  identical(verdict.policy, gate.policy)
+    and verdict.streak == gate.streak_windows().size
+    and match verdict.standing {
+      :closed => verdict.streak < required
+      :waiting => verdict.streak >= required and not has_run
+      :clear => verdict.streak >= required and has_run
+    }
+}
+
+spec fn is_true_of(verdict: GateVerdict, track: Track, schedule: Schedule) -> Bool {
+  opaque
+
+  is_true_standing(verdict, track.gate) and is_rising(verdict.awaited) and every window: Int {
+    verdict.awaited.has(window) == is_awaited(track, schedule, window)
+  }
+}
+
+spec fn is_true_verdict(verdict: Verdict, rollout: Rollout) -> Bool {
+  verdict.is_ready == (every gate in verdict.gates { gate.standing is :clear })
+    and verdict.gates.size == rollout.tracks.size
+    and every at, gate in verdict.gates { is_true_of(gate, rollout.tracks[at], rollout.schedule) }
+}
+
+// Some stretch holds the required run, and each window in it was good or has had its whole wait.
+spec fn has_settled_run(track: Track, schedule: Schedule) -> Bool {
+  opaque
+
+  any first: Int {
+    any last: Int {
+      counted_within(track.gate, first, last) >= track.gate.policy.required_run
+        and every window in first..=last {
+          if schedule.is_window(window) { schedule.is_final(window) or was_good(track, window) }
+        }
+    }
+  }
+}
+
+spec fn lacks(gate: Gate, window: Int) -> Bool {
+  is_after(window, gate.last_breach) and not gate.streak_windows().has(window)
+}
+
+// Each window of the streak is one of these, or older than them all.
+spec fn covers_newest(pending: [Int], gate: Gate) -> Bool {
+  every window in gate.streak_windows() {
+    pending.has(window) or every other in pending { window < other }
+  }
+}
+
+spec fn is_whole_run(gate: Gate, pending: [Int], first: Int, last: Int) -> Bool {
+  counted_within(gate, first, last) >= gate.policy.required_run
+    and every window in pending { window < first or last < window or not lacks(gate, window) }
 }
