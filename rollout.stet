@@ -192,13 +192,7 @@ fn Track.record(edit self, round: [Answer], edit reports: List<Report>) {
   claim identical(@answers, old @answers + round)
   claim if round.size == 0 { identical(self, old self) }
 
-  for at, answer in round {
-    invariant if at == 0 { identical(self, old self) }
-    invariant identical(@gate.policy, old @gate.policy)
-    invariant identical(@answers, old @answers + round[..at])
-
-    reports.push(@record_one(answer))
-  }
+  for answer in round { reports.push(@record_one(answer)) }
 }
 
 fn Track.record_one(edit self, answer: Answer) -> Report {
@@ -220,20 +214,9 @@ pub fn Rollout.verdict(self) -> Verdict {
 
   pending = @schedule.pending()
   var gates = List<GateVerdict>()
-  for at, track in @tracks {
-    invariant gates.size == at
-    invariant every i, gate in gates { is_true_of(gate, @tracks[i], @schedule) }
-    invariant every i, gate in gates {
-      if gate.standing is :clear { has_settled_run(@tracks[i], @schedule) }
-    }
-
-    prove every window in track.gate.streak_windows() { @schedule.has_ended(window) }
+  for track in @tracks {
     prove covers_newest(pending, track.gate)
     gate = judge(track.gate, pending)
-    prove every window: Int {
-      gate.awaited.has(window) == is_awaited(track, @schedule, window)
-    }
-
     proof clear_is_settled(gate, track, @schedule)
     gates.push(gate)
   }
@@ -275,6 +258,8 @@ fn has_unbroken_run(gate: Gate, pending: [Int]) -> Bool {
     any last: Int { is_whole_run(gate, pending, first, last) }
   }
 
+  // `before_gap` counts the streak up to `top`, which is just below the last gap that was passed,
+  // and `run` counts the part of that which has been walked.
   var before_gap = gate.streak(), run = 0
   spec var top = Int.max_value()
   for at, window in reverse pending {

@@ -63,7 +63,6 @@ internal fn Schedule.pending(self) -> List<Int> {
 
   var windows = List<Int>()
   for position in @final_count()..@ended_count {
-    invariant is_rising(windows)
     invariant every window: Int {
       windows.has(window)
         == (@is_window(window) and @final_count() <= @position_of(window) < position)

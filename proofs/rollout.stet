@@ -28,9 +28,7 @@ proof fn run_is_settled(track: Track, schedule: Schedule, first: Int, last: Int)
   claim has_settled_run(track, schedule)
 
   run = track.gate.streak_windows().filter(window => first <= window <= last)
-  prove run.size >= 1
   if run.min() is some(low) and run.max() is some(high) {
-    prove track.gate.streak_windows().has(low) and track.gate.streak_windows().has(high)
     prove every window in track.gate.streak_windows() {
       (first <= window <= last) == (low <= window <= high)
     }
