@@ -1,6 +1,6 @@
-// A deployment tool that promotes a release once two gates are open. Its metrics are made up, and
-// one of them arrives late.
-import window_gate { Gate, Policy, Reading }
+// A deployment tool that promotes a release once its rollout of two gates is ready. Its metrics are
+// made up, and one of them arrives late.
+import window_gate { Policy, Reading, Rollout }
 
 // A row of the metric store, which can't be seen until the end of the window `stored_at`.
 data Row { metric: Text, window: Int, stored_at: Int, reading: Reading }
@@ -29,32 +29,23 @@ fn query(metric: Str, window: Int, now: Int) -> Reading? {
   )?.reading
 }
 
-fn main() -> u8 {
-  var gates = [
-    Gate.new(Policy {
-      metric: "error_rate",
-      threshold: :at_most(0.01),
-      min_samples: 100,
-      required_run: 3,
-    }),
-    Gate.new(Policy {
-      metric: "uptime",
-      threshold: :at_least(99.9),
-      min_samples: 30,
-      required_run: 2,
-    }),
-  ]
+const policies: List<Policy> = [
+  Policy { metric: "error_rate", threshold: :at_most(0.01), min_samples: 100, required_run: 3 },
+  Policy { metric: "uptime", threshold: :at_least(99.9), min_samples: 30, required_run: 2 },
+]
 
+fn main() -> u8 {
+  var rollout = Rollout.new(policies, first: 1, step: 1, wait: 2)
   for now in 1..=8 {
-    for edit gate in gates {
-      // Asking again about the last few windows picks up late data, and counts nothing twice.
-      for window in max(1, now - 2)..=now {
-        report = gate.evaluate(window, (metric, asked) => query(metric, asked, now))
-        if window == now or report.reason is :advanced(_) { Console.print("{report}") }
-      }
+    poll = rollout.poll(now, (metric, window) => query(metric, window, now))
+
+    // A poll asks again about the last few windows, so show only the newest and any late data.
+    for report in poll.reports {
+      if report.window == now or report.reason is :advanced(_) { Console.print("{report}") }
     }
 
-    if gates.all(gate => gate.is_open()) {
+    Console.print("{poll.verdict}\n")
+    if poll.verdict.is_ready {
       Console.print("Promoted after window {now}.")
       return 0
     }
