@@ -13,6 +13,7 @@ const policy = Policy {
 }
 
 const good = Reading { value: 0.004, samples: 500 }
+const bad = Reading { value: 0.05, samples: 500 }
 
 data StoreDown {}
 data WrongQuestions { now: Int, count: Int }
@@ -44,6 +45,10 @@ fn main() {
     if now == run { expect_verdict(poll, ready) }
     if Clock.monotonic() > deadline { fail OutOfTime { now } }
   }
+
+  // A late breach ends nearly all of that streak.
+  breached = rollout.poll(run, (_, window) => if window == run - 1 { bad } else { good })
+  expect_verdict(breached, "hold\nerror_rate: closed, streak 1 of 3")
 
   // After a restart, one poll catches up.
   rollout = Rollout.new([policy], first: 1, step: 1, wait: 2)

@@ -12,7 +12,7 @@ check_caller() {
   cat > "$folder/caller.stet" <<END
 import io
 import web
-import window_gate { Gate, Policy, Reading }
+import window_gate { Gate, Policy, Reading, Rollout }
 
 const policy = Policy { metric: "load", threshold: :at_most(1.0), min_samples: 5, required_run: 3 }
 const good = Reading { value: 0.5, samples: 5 }
@@ -136,6 +136,29 @@ END
 
 refused private-field "adding a window to the streak" <<'END'
   gate.counted.add(1)
+END
+
+# The same goes for a rollout, whose gates are out of the caller's reach.
+
+accepted "a poll that reads a store, and reading a verdict" <<'END'
+  var rollout = Rollout.new([policy], first: 1, step: 1, wait: 2)
+  with Store = Queue {} { _ = rollout.poll(1, (_, _) => Store.query()) }
+  Console.print("{rollout.verdict().gates[0].awaited}")
+END
+
+refused effect-not-allowed "a poll that changes a store" <<'END'
+  var rollout = Rollout.new([policy], first: 1, step: 1, wait: 2)
+  with Store = Queue {} { _ = rollout.poll(1, (_, _) => Store.consume()) }
+END
+
+refused edit-overlap "a lookup that polls its own rollout" <<'END'
+  var rollout = Rollout.new([policy], first: 1, step: 1, wait: 2)
+  _ = rollout.poll(1, (_, _) => { _ = rollout.poll(2, (_, _) => good); good })
+END
+
+refused private-field "taking a gate out of a rollout" <<'END'
+  var rollout = Rollout.new([policy, policy], first: 1, step: 1, wait: 2)
+  rollout.tracks.truncate(1)
 END
 
 exit $status
