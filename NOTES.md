@@ -54,6 +54,7 @@ so its gates never hear of data that comes after that.
 - A gate that isn't open is closed. An open one is clear if its streak includes the required run
   with no awaited window between its first and last, and otherwise it's waiting.
 - A rollout is ready exactly when every gate is clear. A later breach can put it back on hold.
-- A poll that asks little is quick, however long the rollout has run.
+- A poll that asks little is quick, however long the rollout has run. Dropping a streak's
+  windows at a breach takes time once for each of them.
 - Nothing is saved. After a restart, a new rollout catches up in one poll, from what the store shows
   by then.

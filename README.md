@@ -1,6 +1,7 @@
 # window_gate
 Release gates that open only after a metric has been healthy for a run of consecutive windows. A
-window with no data, or too few samples, neither advances the streak nor resets it.
+window with no data, or too few samples, neither advances the streak nor resets it. A rollout judges
+a release by several gates, and waits for late data.
 
 Add it to a Stet program with `stet add DIR ops/window_gate`, where DIR is this folder.
 
@@ -30,9 +31,8 @@ error_rate, window 2: closed, streak 1 of 2 (no data)
 error_rate, window 3: open, streak 2 of 2 (0.004 is at most 0.01)
 Promote the release.
 ```
-demo/main.stet has two gates and late data. Build it with `stet build demo/main.stet -o tmp/demo`.
 
-## Calls
+## A gate's calls
 | Call | What it does |
 |-|-|
 | `Gate.new(policy)` | Makes a closed gate. Keep one for each policy. |
@@ -41,6 +41,9 @@ demo/main.stet has two gates and late data. Build it with `stet build demo/main.
 | `gate.is_open()`, `gate.streak()` | Say where the gate stands now. |
 
 A threshold is `:at_most(limit)` or `:at_least(limit)`, and a value that equals the limit meets it.
+Infinity is compared like any other number, so a rate that was divided by zero meets every
+`:at_least`, and can open a gate. NaN meets no threshold.
+
 `min_samples` and `required_run` are at least 1, a sample count is at least 0, and a limit isn't NaN.
 Building a policy or a reading from any other number panics, so check numbers from outside with
 `Positive.of`, `SampleCount.of` and `Limit.of`, which return none.
@@ -56,7 +59,7 @@ A Report has `policy`, `window`, `is_open`, `streak` and `reason`, and prints as
 | `:already_counted` | is good, and was in the streak already | is unchanged |
 | `:superseded` | is good, but it or a later window has broken the threshold | is unchanged |
 
-## Using it well
+## Using a gate well
 - **Number your windows in time order,** by any Ints, such as their start times. Evaluate a window
   once it has ended. Don't let windows overlap, or one lucky stretch will count several times.
 - **To pick up late data, evaluate the window again.** The gate knows only what it's been told, so a
@@ -71,6 +74,77 @@ A Report has `policy`, `window`, `is_open`, `streak` and `reason`, and prints as
 - **A gate lives in memory.** After a restart, evaluate the rollout's windows again. The new gate
   won't know of a breach that your store has since corrected or dropped. A gate keeps the number of
   each window in its streak, and a million windows take about a second, in any order.
+
+## A rollout
+A gate alone will open across a window whose data hasn't come, and that window may turn out to be
+bad. A rollout keeps a gate for each policy, asks again about recent windows, and holds the release
+while a run has such a gap.
+
+```stet
+import ops/window_gate { Policy, Reading, Rollout }
+
+// Window 2's error rate doesn't reach this store until window 4 has ended.
+fn look_up(metric: Str, window: Int, now: Int) -> Reading? {
+  if metric == "uptime" { return Reading { value: 100.0, samples: 60 } }
+  if window == 2 and now < 4 { none } else { Reading { value: 0.004, samples: 500 } }
+}
+
+fn main() {
+  policies = [
+    Policy { metric: "error_rate", threshold: :at_most(0.01), min_samples: 100, required_run: 2 },
+    Policy { metric: "uptime", threshold: :at_least(99.9), min_samples: 30, required_run: 2 },
+  ]
+
+  var rollout = Rollout.new(policies, first: 1, step: 1, wait: 2)
+  for now in 3..=4 {
+    poll = rollout.poll(now, (metric, window) => look_up(metric, window, now))
+    Console.print("{poll.verdict}")
+  }
+
+  if rollout.verdict().is_ready { Console.print("Promote the release.") }
+}
+```
+```
+hold
+error_rate: waiting, streak 2 of 2 (awaiting 2)
+uptime: clear, streak 3 of 2
+ready
+error_rate: clear, streak 4 of 2
+uptime: clear, streak 4 of 2
+Promote the release.
+```
+demo/main.stet is a longer one. Build it with `stet build demo/main.stet -o tmp/demo`.
+
+| Call | What it does |
+|-|-|
+| `Rollout.new(policies, first, step, wait)` | Makes a rollout whose windows are first, first + step and so on. It fails with a RolloutError: `:no_policies`, `:step_below_one` or `:negative_wait`. |
+| `rollout.poll(now, lookup)` | Ends every window up to `now`. Policy by policy, and oldest first, it asks once about each ended window that isn't final. It returns a Poll, with the `reports` in that order and the `verdict`. If the lookup fails, so does this, and the rollout is as it was. |
+| `rollout.verdict()` | Gives the verdict without polling. |
+
+A window is *final* once a poll has asked about it with at least `wait` later windows ended. A gate
+*awaits* a window that has ended, isn't final, has never had enough samples, and is later than that
+gate's latest breach.
+
+A Verdict has `is_ready`, which is true exactly when every gate is clear, and `gates`, with a
+GateVerdict for each policy in order. That has `policy`, `standing`, `streak` and `awaited`.
+
+| Standing | The gate |
+|-|-|
+| `:closed` | isn't open |
+| `:clear` | has the required run in its streak, with no awaited window between the run's first and last |
+| `:waiting` | is open, but isn't clear |
+
+- **Make the wait as long as your data can be late.** It counts windows. Nobody asks about a final
+  window again, so a breach that comes after that is missed.
+- **Ready can go back to hold,** if a later poll finds a breach. A window that's awaited before or
+  after the run doesn't hold the release, so a store that always lags a little can't hold it forever.
+- **Time only moves on.** A `now` that's lower than an earlier poll's counts as the earlier one. So
+  give it in the same units as `first`: a poll asks about every window up to it, however many, and
+  keeps their reports in memory.
+- **Nothing is saved.** After a restart, a new rollout catches up in one poll, from what your store
+  shows by then.
+- **A poll costs what it asks,** and 300,000 polls take about a fifth of a second in all. The one
+  that ends a long streak also pays to drop it, about 40 ms for 300,000 windows.
 
 ## What's proved
 For any policy, and any windows in any order, with any repeats:
@@ -92,16 +166,33 @@ For any policy, and any windows in any order, with any repeats:
 - Every policy and reading that has been built has its numbers in range.
 - The package's own code never panics.
 
+For any rollout, after any polls:
+- It's ready only if each gate has its required run in a stretch where every window was good or has
+  had its whole wait.
+- A verdict's fields give each gate's true standing, streak and awaited windows, and it's ready
+  exactly when every gate is clear.
+- Every ended window has been asked about, for every policy. Each poll that succeeds records the
+  lookup's answer for just those that weren't final, once each and oldest first, and no window is
+  final before its wait is over.
+- Each gate keeps its policy, and stands where its own answers put it, by the rules above.
+- Only a poll that succeeds changes a rollout. A poll fails just when its lookup does, with that
+  failure, and asks no more. The claims on `poll` are proved for the lookup in proved.stet, which can
+  give any answer or fail.
+- `Rollout.new` refuses just an empty list of policies, a step below 1 or a negative wait.
+
 The proofs stop at what your lookup says: a gate can't tell whether a reading is true, or whether
-your windows are numbered in time order. Nor do they stop you from replacing a gate with a new one,
-or with an older copy.
+your windows are numbered in time order. Nor do they stop you from replacing a gate or a rollout
+with a new one, or with an older copy.
 
 ## What's checked in other ways
 - **By the compiler:** it refuses a program whose lookup changes something, or that writes to a
-  gate's policy or streak. test/misuse.sh tests those refusals, and that reading is accepted.
+  gate's policy or streak, or reaches a rollout's gates. test/misuse.sh tests those refusals, and
+  that reading is accepted.
 - **At run time:** the ranges of the numbers in your policies and readings, as you build them.
-- **Only by tests:** the wording of a printed report, the example above (test/readme.sh), and speed
-  (test/long_streak.stet and test/any_order.stet). The tests also compare the gate with a plain
-  counter.
+- **Only by tests:** the wording of a printed report or verdict, the list of reports that a poll
+  returns, that its lookup gets each question just once and in order, the examples above
+  (test/readme.sh), and speed (test/long_streak.stet, test/any_order.stet and
+  test/long_rollout.stet). The tests also compare the gate with a plain counter, and the rollout with
+  a slow model.
 
 Run it all with `stet prove --thorough`, and then `stet test --thorough --scripts`.

@@ -1,12 +1,12 @@
 #!/bin/sh
-# Runs README.md's example from a program that has added the package, as a user would.
+# Runs README.md's examples from a program that has added the package, as a user would.
 set -eu
 
 package=$(pwd)
 folder=$(mktemp -d)
 trap 'rm -r "$folder"' EXIT
 
-# Prints README.md's first or second block of code.
+# Prints README.md's block of code with this number.
 block() {
   awk -v wanted="$1" '/^```/ { fences++; next } fences == 2 * wanted - 1' "$package/README.md"
 }
@@ -18,6 +18,11 @@ block 1 > src/main.stet
 block 2 > expected.txt
 
 stet add "$package" ops/window_gate
+stet run src/main.stet > printed.txt
+diff expected.txt printed.txt
+
+block 3 > src/main.stet
+block 4 > expected.txt
 stet run src/main.stet > printed.txt
 diff expected.txt printed.txt
 
