@@ -1,7 +1,11 @@
 # Notes
 
 ## Open questions
-None.
+- May a rollout be ready while a limit has left some windows? The ticket on limits has such a poll
+  give "the verdict as usual". With windows 1 to 3 good and 4 bad, a poll at 4 with limit 3 would then
+  say ready, and promote a release whose breach is already in the store. That breaks rule 10, which
+  the ticket doesn't name, so the rule wins: the verdict is hold until no windows are left. Each
+  gate's standing is as usual, so a hold can show every gate as clear.
 
 ## Rules that must always hold
 1. My gate is open exactly when its streak has reached the required run.
@@ -16,9 +20,12 @@ None.
 8. My gate keeps the policy that it was made with, and only a window's reading changes its streak.
 9. My rollout is ready only if every gate has its required run with no gap inside it whose data may
    still come.
-10. No ended window is passed over: a verdict rests on having asked about every one, for every
-    policy, and none is given up before its wait is over.
+10. No ended window is passed over: a verdict of ready rests on having asked about every one, for
+    every policy, and none is given up before its wait is over.
 11. Each gate in my rollout keeps every rule of a gate, and only a poll that succeeds changes it.
+12. My poll never takes up more new windows than its limit.
+13. If my store doesn't change, catching up by several limited polls ends with the same verdict as
+    one poll with no limit.
 
 A gate's rules are about the readings that it's told of. A rollout doesn't ask about a final window,
 so its gates never hear of data that comes after that.
@@ -44,17 +51,25 @@ so its gates never hear of data that comes after that.
   1 and a wait of at least 0. Anything else is refused, without a panic.
 - Its windows are first, first + step and so on, as far as an Int goes. A poll ends those up to its
   number, and a number lower than an earlier poll's counts as the earlier one.
-- Policy by policy, and oldest window first, a poll asks once about each ended window that isn't
-  final. A window is final once it's been asked about with at least the wait's count of later
-  windows ended.
+- A window is new if it has ended and no successful poll has asked about it. A poll takes up all the
+  new windows, or if it has a limit, at most that many of the oldest, whatever the number of
+  policies. The rest are left for the next polls, whatever number those give, and it says whether
+  any are.
+- A limit is for one poll. One below 1 is refused without a panic: nothing is asked, and that poll's
+  number doesn't count.
+- Policy by policy, and oldest window first, a poll asks once about each window that it or an
+  earlier poll has taken up, and that isn't final. A window is final once it's been asked about with
+  at least the wait's count of later windows ended, even if those are left.
 - If the lookup fails, the poll asks no more and fails with that failure. The whole rollout is as it
   was, so that poll's number doesn't count either.
-- A gate awaits a window that has ended, isn't final, has never had enough samples, and is later
-  than that gate's latest breach.
+- A gate awaits a window that has been taken up, isn't final, has never had enough samples, and is
+  later than that gate's latest breach.
 - A gate that isn't open is closed. An open one is clear if its streak includes the required run
   with no awaited window between its first and last, and otherwise it's waiting.
-- A rollout is ready exactly when every gate is clear. A later breach can put it back on hold.
-- A poll that asks little is quick, however long the rollout has run. Dropping a streak's
-  windows at a breach takes time once for each of them.
-- Nothing is saved. After a restart, a new rollout catches up in one poll, from what the store shows
-  by then.
+- A rollout is ready exactly when every gate is clear and no windows are left. A later breach can
+  put it back on hold, and so can a later poll that leaves windows.
+- A poll that asks little is quick and needs little memory, however long the rollout has run and
+  however many windows are left. Dropping a streak's windows at a breach takes time once for each of
+  them.
+- Nothing is saved. After a restart, a new rollout catches up in one poll, or in several with a
+  limit, from what the store shows by then.
