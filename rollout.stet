@@ -10,6 +10,9 @@ import ./window_gate {
 // Why a rollout couldn't be made.
 pub type RolloutError = no_policies | step_below_one | negative_wait
 
+// Why a poll was refused. These aren't RolloutErrors, so a match on those needs no arm for them.
+pub type PollError = limit_below_one
+
 pub type Standing =
   | closed
   // The gate is open, but only across a window whose data may still come.
@@ -19,11 +22,16 @@ pub type Standing =
 // `awaited` is the windows since the latest breach whose data may still come, oldest first.
 pub data GateVerdict { policy: Policy, standing: Standing, streak: Int, awaited: List<Int> }
 
-// The gates are in the order of their policies.
+// It's ready when every gate is clear and no windows are left. The gates are in the order of their
+// policies.
 pub data Verdict { is_ready: Bool, gates: List<GateVerdict> }
 
 // A report for each question that a poll asked, in order, and the verdict after the last.
 pub data Poll { reports: List<Report>, verdict: Verdict }
+
+// The same, and whether any ended windows have yet to be asked about. Another field in Poll would
+// break the callers that take one apart.
+pub data LimitedPoll { reports: List<Report>, verdict: Verdict, has_windows_left: Bool }
 
 data Answer { window: Int, reading: Reading? }
 
@@ -53,10 +61,10 @@ type Track { gate: Gate, answers: ProofOnly<List<Answer>> = proof_only([]) }
 pub type Rollout { tracks: List<Track>, schedule: Schedule }
   claim @tracks.size >= 1
 
-  // Each gate has been told of every window that has ended, and of no other.
+  // Each gate has been told of every window that polls have taken up, and of no other.
   claim every track in @tracks {
     every window: Int {
-      was_asked(track.answers, window) == @schedule.has_ended(window)
+      was_asked(track.answers, window) == @schedule.is_taken(window)
     }
   }
 
@@ -101,32 +109,70 @@ pub fn Rollout.poll<E>(
   claim fails == (ask failed _)
   claim before ask(_, _, _) { ask never failed }
   claim if fails { identical(self, old self) }
+  claim if succeeds { identical(@schedule, (old @schedule).advanced_to(now)) }
   claim if succeeds {
-    identical(@schedule, (old @schedule).advanced_to(now)) and @tracks.size == (old @tracks).size
+    is_true_verdict(result.verdict, self) and not @schedule.has_windows_left()
+  }
+
+  claim if succeeds { was_told_what_was_due(old self, self) }
+
+  @advance(now, none, lookup)
+}
+
+// The same, but of the windows that no poll has asked about, it takes up only the oldest `limit`,
+// or all if that's none. The rest are left for later polls, and the rollout holds until then.
+pub fn Rollout.poll_with_limit<E>(
+  edit self,
+  now: Int,
+  limit: Int?,
+  lookup: readonly fn(metric: Str, window: Int) -> Reading? fails E,
+) -> LimitedPoll fails PollError | E {
+  spec is_refused = limit is some(most) and most < 1
+
+  claim fails == (is_refused or ask failed _)
+  claim if is_refused { ask never called }
+  claim before ask(_, _, _) { ask never failed }
+  claim if fails { identical(self, old self) }
+  claim if succeeds {
+    identical(@schedule, (old @schedule).advanced_to(now, limit))
   }
 
   claim if succeeds { is_true_verdict(result.verdict, self) }
+  claim if succeeds { result.has_windows_left == @schedule.has_windows_left() }
+  claim if succeeds { was_told_what_was_due(old self, self) }
 
-  // Each gate is told what the lookup said of each window that was due, and nothing else.
-  claim if succeeds {
-    every at, track in @tracks {
-      before = (old @tracks)[at]
-      identical(track.gate.policy, before.gate.policy)
-        and track.answers.size >= before.answers.size
-        and identical(track.answers[..before.answers.size], before.answers)
-        and is_round(track.answers[before.answers.size..], old @schedule, @schedule)
-        and came_from_lookup(track.answers[before.answers.size..], track.gate.policy.metric)
-    }
+  var valid_limit: Positive? = none
+  if limit is some(most) {
+    valid_limit = Positive.of(most) else fail PollError.limit_below_one
   }
+
+  Poll { reports, verdict } = @advance(now, valid_limit, lookup)
+  LimitedPoll { reports, verdict, has_windows_left: @schedule.has_windows_left() }
+}
+
+fn Rollout.advance<E>(
+  edit self,
+  now: Int,
+  limit: Positive?,
+  lookup: readonly fn(Str, Int) -> Reading? fails E,
+) -> Poll fails E {
+  claim fails == (ask failed _)
+  claim if fails { identical(self, old self) }
+  claim if succeeds {
+    identical(@schedule, (old @schedule).advanced_to(now, limit))
+  }
+
+  claim if succeeds { is_true_verdict(result.verdict, self) }
+  claim if succeeds { was_told_what_was_due(old self, self) }
 
   // All the questions come before any change, so a failure leaves nothing to undo. Copying the
   // gates to undo it would cost as much as their streaks are long.
-  schedule = @schedule.advanced_to(now)
+  schedule = @schedule.advanced_to(now, limit)
   var rounds = List<List<Answer>>()
   for at, track in @tracks {
     invariant rounds.size == at
-    invariant at == 0 or schedule.ended_count <= @schedule.final_count() or ask returned _
-    invariant every round in rounds { round.size == schedule.ended_count - @schedule.final_count() }
+    invariant at == 0 or schedule.taken_count <= @schedule.final_count() or ask returned _
+    invariant every round in rounds { round.size == schedule.taken_count - @schedule.final_count() }
     invariant every round in rounds { is_round(round, @schedule, schedule) }
     invariant every i, round in rounds { came_from_lookup(round, @tracks[i].gate.policy.metric) }
 
@@ -135,7 +181,7 @@ pub fn Rollout.poll<E>(
 
   var reports = List<Report>()
   for at, edit track in @tracks {
-    invariant if schedule.ended_count <= @schedule.final_count() { identical(@tracks, old @tracks) }
+    invariant if schedule.taken_count <= @schedule.final_count() { identical(@tracks, old @tracks) }
 
     track.record(rounds[at], edit reports)
   }
@@ -144,7 +190,7 @@ pub fn Rollout.poll<E>(
   Poll { reports, verdict: @verdict() }
 }
 
-// Asks about each window that has ended and wasn't final before this poll, oldest first.
+// Asks about each window that has been taken up and wasn't final before this poll, oldest first.
 fn ask_round<E>(
   metric: Str,
   before: Schedule,
@@ -154,7 +200,7 @@ fn ask_round<E>(
   proved require after.first == before.first and after.step == before.step
   claim fails == (ask failed _)
   claim if succeeds {
-    result.size == max(after.ended_count - before.final_count(), 0)
+    result.size == max(after.taken_count - before.final_count(), 0)
   }
 
   claim if succeeds { result.size == 0 or ask returned _ }
@@ -163,7 +209,7 @@ fn ask_round<E>(
   }
 
   var answers = List<Answer>()
-  for position in before.final_count()..after.ended_count {
+  for position in before.final_count()..after.taken_count {
     invariant came_from_lookup(answers, metric)
     invariant answers.size == position - before.final_count()
     invariant answers.size == 0 or ask returned _
@@ -212,6 +258,15 @@ pub fn Rollout.verdict(self) -> Verdict {
     every track in @tracks { has_settled_run(track, @schedule) }
   }
 
+  // Nor does it go out past an ended window that nobody has looked at.
+  claim if result.is_ready {
+    every track in @tracks {
+      every window: Int {
+        if @schedule.has_ended(window) { was_asked(track.answers, window) }
+      }
+    }
+  }
+
   pending = @schedule.pending()
   var gates = List<GateVerdict>()
   for track in @tracks {
@@ -221,7 +276,9 @@ pub fn Rollout.verdict(self) -> Verdict {
     gates.push(gate)
   }
 
-  Verdict { is_ready: gates.all(gate => gate.standing is :clear), gates }
+  // Any window that's left could hold a breach.
+  is_ready = gates.all(gate => gate.standing is :clear) and not @schedule.has_windows_left()
+  Verdict { is_ready, gates }
 }
 
 fn judge(gate: Gate, pending: [Int]) -> GateVerdict {
@@ -317,16 +374,24 @@ pub RolloutError is Shown {
   }
 }
 
+pub PollError is Shown {
+  fn text(self) -> LogLine {
+    match self {
+      :limit_below_one => "a poll's limit must be at least 1"
+    }
+  }
+}
+
 // The claims are written in terms of these definitions.
 
 spec fn was_asked(answers: [Answer], window: Int) -> Bool {
   any answer in answers { answer.window == window }
 }
 
-// One answer for each window that has ended and wasn't already final, oldest first.
+// One answer for each window that has been taken up and wasn't already final, oldest first.
 spec fn is_round(answers: [Answer], before: Schedule, after: Schedule) -> Bool {
   is_rising(answers.map(answer => answer.window)) and every window: Int {
-    was_asked(answers, window) == (after.has_ended(window) and not before.is_final(window))
+    was_asked(answers, window) == (after.is_taken(window) and not before.is_final(window))
   }
 }
 
@@ -338,6 +403,18 @@ spec fn came_from_lookup(answers: [Answer], metric: Str) -> Bool {
   }
 }
 
+// Each gate was told what the lookup said of each window that was due, and nothing else.
+spec fn was_told_what_was_due(before: Rollout, after: Rollout) -> Bool {
+  after.tracks.size == before.tracks.size and every at, track in after.tracks {
+    earlier = before.tracks[at].answers
+    identical(track.gate.policy, before.tracks[at].gate.policy)
+      and track.answers.size >= earlier.size
+      and identical(track.answers[..earlier.size], earlier)
+      and is_round(track.answers[earlier.size..], before.schedule, after.schedule)
+      and came_from_lookup(track.answers[earlier.size..], track.gate.policy.metric)
+  }
+}
+
 spec fn was_good(track: Track, window: Int) -> Bool {
   any answer in track.answers {
     answer.window == window and is_good(track.gate.policy, answer.reading)
@@ -345,7 +422,7 @@ spec fn was_good(track: Track, window: Int) -> Bool {
 }
 
 spec fn is_awaited(track: Track, schedule: Schedule, window: Int) -> Bool {
-  schedule.has_ended(window) and not schedule.is_final(window) and every answer in track.answers {
+  schedule.is_taken(window) and not schedule.is_final(window) and every answer in track.answers {
     not (is_sampled(track.gate.policy, answer.reading) and answer.window == window)
       and not (is_breach(track.gate.policy, answer.reading) and answer.window > window)
   }
@@ -382,7 +459,8 @@ spec fn is_true_of(verdict: GateVerdict, track: Track, schedule: Schedule) -> Bo
 }
 
 spec fn is_true_verdict(verdict: Verdict, rollout: Rollout) -> Bool {
-  verdict.is_ready == (every gate in verdict.gates { gate.standing is :clear })
+  are_clear = every gate in verdict.gates { gate.standing is :clear }
+  verdict.is_ready == (are_clear and not rollout.schedule.has_windows_left())
     and verdict.gates.size == rollout.tracks.size
     and every at, gate in verdict.gates { is_true_of(gate, rollout.tracks[at], rollout.schedule) }
 }

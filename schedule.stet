@@ -60,6 +60,7 @@ fn Schedule.count_up_to(self, now: Int) -> Position {
 internal fn Schedule.has_windows_left(self) -> Bool {
   claim result == any window: Int { @has_ended(window) and not @is_taken(window) }
 
+  prove if @taken_count < @ended_count { @has_ended(@window(@taken_count)) }
   @taken_count < @ended_count
 }
 

@@ -11,6 +11,8 @@ import ./rollout
 pub type Rollout = rollout.Rollout
 pub type RolloutError = rollout.RolloutError
 pub type Poll = rollout.Poll
+pub type LimitedPoll = rollout.LimitedPoll
+pub type PollError = rollout.PollError
 pub type Verdict = rollout.Verdict
 pub type GateVerdict = rollout.GateVerdict
 pub type Standing = rollout.Standing

@@ -1,7 +1,7 @@
 part of rollout
 
 proof fn clear_is_settled(verdict: GateVerdict, track: Track, schedule: Schedule) {
-  require every window in track.gate.streak_windows() { schedule.has_ended(window) }
+  require every window in track.gate.streak_windows() { schedule.is_taken(window) }
   require is_true_of(verdict, track, schedule)
   claim if verdict.standing is :clear { has_settled_run(track, schedule) }
 
@@ -17,9 +17,9 @@ proof fn clear_is_settled(verdict: GateVerdict, track: Track, schedule: Schedule
   }
 }
 
-// Trimming a stretch to its first and last counted windows leaves only ended ones since the breach.
+// Trimming a stretch to its first and last counted windows leaves only taken ones since the breach.
 proof fn run_is_settled(track: Track, schedule: Schedule, first: Int, last: Int) {
-  require every window in track.gate.streak_windows() { schedule.has_ended(window) }
+  require every window in track.gate.streak_windows() { schedule.is_taken(window) }
   require counted_within(track.gate, first, last) >= track.gate.policy.required_run
   require every window: Int {
     if first <= window <= last { not is_awaited(track, schedule, window) }
@@ -35,7 +35,7 @@ proof fn run_is_settled(track: Track, schedule: Schedule, first: Int, last: Int)
 
     prove counted_within(track.gate, low, high) == counted_within(track.gate, first, last)
     prove every window in low..=high {
-      if schedule.is_window(window) { schedule.has_ended(window) }
+      if schedule.is_window(window) { schedule.is_taken(window) }
     }
 
     prove every window in low..=high { is_after(window, track.gate.last_breach) }

@@ -12,7 +12,7 @@ check_caller() {
   cat > "$folder/caller.stet" <<END
 import io
 import web
-import window_gate { Gate, Policy, Reading, Rollout }
+import window_gate { Gate, Policy, Poll, Reading, Rollout }
 
 const policy = Policy { metric: "load", threshold: :at_most(1.0), min_samples: 5, required_run: 3 }
 const good = Reading { value: 0.5, samples: 5 }
@@ -149,6 +149,19 @@ END
 refused effect-not-allowed "a poll that changes a store" <<'END'
   var rollout = Rollout.new([policy], first: 1, step: 1, wait: 2)
   with Store = Queue {} { _ = rollout.poll(1, (_, _) => Store.consume()) }
+END
+
+accepted "a plain poll that's taken apart, and fails only as its lookup does" <<'END'
+  var rollout = Rollout.new([policy], first: 1, step: 1, wait: 2)
+  Poll { reports, verdict } = rollout.poll(1, (_, _) => { _ = io.read("metrics"); good }) catch e {
+    return Console.print("{e.reason}")
+  }
+  Console.print("{reports.size} {verdict}")
+END
+
+refused effect-not-allowed "a limited poll that changes a store" <<'END'
+  var rollout = Rollout.new([policy], first: 1, step: 1, wait: 2)
+  with Store = Queue {} { _ = rollout.poll_with_limit(1, 1, (_, _) => Store.consume()) }
 END
 
 refused edit-overlap "a lookup that polls its own rollout" <<'END'

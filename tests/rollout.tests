@@ -1,5 +1,8 @@
 // Uses a rollout as a caller does.
-import window_gate { Policy, Poll, Reading, Rollout, RolloutError, Verdict, GateVerdict }
+import window_gate {
+  LimitedPoll, Policy, Poll, PollError, Reading, Report, Rollout, RolloutError, Verdict,
+  GateVerdict,
+}
 
 const smallest = Int.min_value()
 const largest = Int.max_value()
@@ -49,7 +52,17 @@ fn poll_store(edit rollout: Rollout, now: Int, store: Store) -> Poll {
   rollout.poll(now, (metric, window) => store.look_up(metric, window))
 }
 
-// Polls, and expects each of the policies in turn to be asked and reported on for these windows.
+fn limited_poll(edit rollout: Rollout, now: Int, limit: Int?, store: Store) -> LimitedPoll {
+  rollout.poll_with_limit(now, limit, (metric, window) => store.look_up(metric, window))
+}
+
+// Expects each of the policies in turn to have been asked and reported on for these windows.
+fn expect_asked(earlier: Int, reports: [Report], policies: [Policy], windows: [Int]) {
+  expected = policies.flat_map(policy => windows.map(window => (policy, window)))
+  expect reports.map(report => (report.policy, report.window)) == expected
+  expect questions_since(earlier) == expected.map(((policy, window)) => (policy.metric, window))
+}
+
 fn poll_asking(
   edit rollout: Rollout,
   now: Int,
@@ -59,9 +72,22 @@ fn poll_asking(
 ) -> Poll {
   earlier = Questions.note.calls.size
   poll = poll_store(edit rollout, now, store)
-  expected = policies.flat_map(policy => windows.map(window => (policy, window)))
-  expect poll.reports.map(report => (report.policy, report.window)) == expected
-  expect questions_since(earlier) == expected.map(((policy, window)) => (policy.metric, window))
+  expect_asked(earlier, poll.reports, policies, windows)
+  expect poll.verdict == rollout.verdict()
+  poll
+}
+
+fn limited_asking(
+  edit rollout: Rollout,
+  now: Int,
+  limit: Int?,
+  store: Store,
+  policies: [Policy],
+  windows: [Int],
+) -> LimitedPoll {
+  earlier = Questions.note.calls.size
+  poll = limited_poll(edit rollout, now, limit, store)
+  expect_asked(earlier, poll.reports, policies, windows)
   expect poll.verdict == rollout.verdict()
   poll
 }
@@ -80,6 +106,8 @@ test "a refusal says what's wrong" {
     "a rollout's step must be at least 1",
     "a rollout's wait must be at least 0",
   ]
+
+  expect PollError.all.map(error => "{error}") == ["a poll's limit must be at least 1"]
 }
 
 test "a gate that opens across a late window waits, and a poll picks up its breach" {
@@ -217,4 +245,106 @@ test "the largest Int can be a window, and none follows it" {
 test "a verdict has one line for each policy, even if a metric's name hasn't" {
   rollout = Rollout.new([Policy { ..errors, metric: "errors\nready" }], first: 1, step: 1, wait: 2)
   expect "{rollout.verdict()}" == "hold\nerrors\u{fffd}ready: closed, streak 0 of 3"
+}
+
+test "limited polls catch up a few windows at a time" {
+  var rollout = Rollout.new([errors], first: 1, step: 1, wait: 2), store = Store {}
+  store.put(errors, [2, 4], bad)
+  store.put(errors, [1, 3, 5, 6, 7], good)
+  expect limited_asking(edit rollout, 7, limit: 3, store, [errors], [1, 2, 3]).has_windows_left
+  expect limited_asking(edit rollout, 7, limit: 3, store, [errors], [4, 5, 6]).has_windows_left
+  last = limited_asking(edit rollout, 7, limit: 3, store, [errors], [6, 7])
+  expect not last.has_windows_left
+  expect printed(last.verdict) == "ready / error_rate: clear, streak 3 of 3"
+}
+
+test "windows that are asked about again don't count toward a limit" {
+  var rollout = Rollout.new([errors], first: 1, step: 1, wait: 2), store = Store {}
+  store.put(errors, [1, 2, 4], good)
+  first = limited_asking(edit rollout, 4, limit: 4, store, [errors], [1, 2, 3, 4])
+  expect not first.has_windows_left
+  expect printed(first.verdict) == "hold / error_rate: waiting, streak 3 of 3 (awaiting 3)"
+
+  store.put(errors, [3, 5], good)
+  second = limited_asking(edit rollout, 5, limit: 1, store, [errors], [3, 4, 5])
+  expect not second.has_windows_left
+  expect printed(second.verdict) == "ready / error_rate: clear, streak 5 of 3"
+}
+
+test "a limit counts windows, and those that are left go to the next polls, whatever their numbers" {
+  policies = [errors, uptime]
+  var rollout = Rollout.new(policies, first: 1, step: 1, wait: 2)
+  expect limited_asking(edit rollout, 5, limit: 2, Store {}, policies, [1, 2]).has_windows_left
+  second = limited_asking(edit rollout, 0, limit: 2, Store {}, policies, [3, 4])
+  expect second.has_windows_left
+  expect second.verdict.gates.map(gate => gate.awaited) == [[4], [4]]
+
+  last = limited_asking(edit rollout, each(5, 0), limit: none, Store {}, policies, [4, 5])
+  expect not last.has_windows_left
+  expect "{last.verdict}".lines() == [
+    "hold",
+    "error_rate: closed, streak 0 of 3 (awaiting 4, 5)",
+    "uptime: closed, streak 0 of 2 (awaiting 4, 5)",
+  ]
+}
+
+test "a failed lookup undoes only its own poll" {
+  var rollout = Rollout.new([errors], first: 1, step: 1, wait: 2)
+  var store = Store { down_at: ("error_rate", 4) }
+  store.put(errors, [1, 2, 5], good)
+  _ = limited_asking(edit rollout, 5, limit: 2, store, [errors], [1, 2])
+  expect limited_poll(edit rollout, 5, limit: 2, store) fails StoreDown { window: 4 }
+  expect questions_since(2) == [("error_rate", 3), ("error_rate", 4)]
+
+  store.down_at = none
+  _ = limited_asking(edit rollout, 5, limit: 2, store, [errors], [3, 4])
+  last = limited_asking(edit rollout, 5, limit: 2, store, [errors], [4, 5])
+  expect not last.has_windows_left
+  expect printed(last.verdict) == "hold / error_rate: waiting, streak 3 of 3 (awaiting 4)"
+}
+
+test "a limit below 1 is refused and changes nothing, and any other is accepted" {
+  var rollout = Rollout.new([errors], first: 1, step: 1, wait: 2)
+  limit = each(0, -1, smallest)
+  expect limited_poll(edit rollout, 9, limit, Store {}) fails PollError.limit_below_one
+  expect Questions.note.calls.is_empty()
+
+  expect not limited_asking(edit rollout, 0, limit: 1, Store {}, [errors], []).has_windows_left
+  last = limited_asking(edit rollout, 3, limit: largest, Store {}, [errors], [1, 2, 3])
+  expect not last.has_windows_left
+  expect printed(last.verdict) == "hold / error_rate: closed, streak 0 of 3 (awaiting 2, 3)"
+}
+
+test "a limited poll returns at once, even if every Int has ended" {
+  var rollout = Rollout.new([errors], first: smallest, step: 1, wait: 2)
+  first =
+    limited_asking(edit rollout, largest, limit: 2, Store {}, [errors], [smallest, smallest + 1])
+  second = limited_asking(edit rollout, largest, limit: 1, Store {}, [errors], [smallest + 2])
+  expect first.has_windows_left and second.has_windows_left
+}
+
+test "a rollout holds while windows are left, since one of them may be a breach" {
+  var rollout = Rollout.new([errors], first: 1, step: 1, wait: each(0, 2)), store = Store {}
+  store.put(errors, [1, 2, 3], good)
+  store.put(errors, [4], bad)
+  expect printed(limited_poll(edit rollout, 4, limit: 3, store).verdict)
+    == "hold / error_rate: clear, streak 3 of 3"
+  expect not rollout.verdict().is_ready
+  expect printed(limited_poll(edit rollout, 4, limit: 3, store).verdict)
+    == "hold / error_rate: closed, streak 0 of 3"
+}
+
+test "a ready rollout goes back on hold when a poll leaves windows" {
+  var rollout = Rollout.new([errors], first: 1, step: 1, wait: 2), store = Store {}
+  store.put(errors, [1, 2, 3, 4, 5], good)
+  expect poll_store(edit rollout, 3, store).verdict.is_ready
+  expect not limited_poll(edit rollout, 5, limit: 1, store).verdict.is_ready
+  expect limited_poll(edit rollout, 5, limit: 1, store).verdict.is_ready
+}
+
+test "a plain poll takes up all the windows that were left" {
+  var rollout = Rollout.new([errors], first: 1, step: 1, wait: 2), store = Store {}
+  store.put(errors, [1, 2, 3, 4, 5], good)
+  _ = limited_poll(edit rollout, 5, limit: 1, store)
+  expect poll_asking(edit rollout, 0, store, [errors], [2, 3, 4, 5]).verdict.is_ready
 }
