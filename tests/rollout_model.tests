@@ -2,7 +2,7 @@
 // every answer, marks each window final as it asks, and tries every pair of windows as the ends of
 // a run.
 import random
-import window_gate { GateVerdict, Policy, Reading, Rollout, Standing, Verdict }
+import window_gate { GateVerdict, LimitedPoll, Policy, Reading, Rollout, Standing, Verdict }
 
 type Health = good | missing | thin | bad
 
@@ -15,7 +15,14 @@ table reading_for(health: Health) -> Reading? {
 
 type ModelGate { policy: Policy, answers: List<(Int, Health)> = [], final: List<Int> = [] }
 
-type Model { gates: List<ModelGate>, next: Int, step: Int, wait: Int, ended: List<Int> = [] }
+type Model {
+  gates: List<ModelGate>,
+  next: Int,
+  step: Int,
+  wait: Int,
+  ended: List<Int> = [],
+  taken: List<Int> = [],
+}
 
 type Store { rows: Map<(Text, Int), Health> = Map(), down_at: (Text, Int)? = none }
 
@@ -28,16 +35,18 @@ fn Store.look_up(self, metric: Str, window: Int) -> Health {
 }
 
 // Returns the model after the poll, and the questions that it asked.
-fn Model.polled(self, now: Int, store: Store) -> (Model, List<(Policy, Int)>) {
+fn Model.polled(self, now: Int, limit: Int?, store: Store) -> (Model, List<(Policy, Int)>) {
   var model = copy self, questions = List<(Policy, Int)>()
   while model.next <= now {
     model.ended.push(model.next)
     model.next += @step
   }
 
+  new_windows = model.left()
+  model.taken.extend(new_windows.first_items(limit else new_windows.size))
   for edit gate in model.gates {
     for window in model.ended {
-      if gate.final.has(window) { continue }
+      if gate.final.has(window) or not model.taken.has(window) { continue }
       questions.push((gate.policy, window))
       gate.answers.push((window, store.look_up(gate.policy.metric, window)))
       if model.ended.count(other => other > window) >= @wait { gate.final.push(window) }
@@ -47,9 +56,11 @@ fn Model.polled(self, now: Int, store: Store) -> (Model, List<(Policy, Int)>) {
   (model, questions)
 }
 
-fn ModelGate.verdict(self, ended: [Int]) -> GateVerdict {
+fn Model.left(self) -> List<Int> { @ended.filter(window => not @taken.has(window)) }
+
+fn ModelGate.verdict(self, taken: [Int]) -> GateVerdict {
   current =
-    ended.filter(window => @answers.all(((seen, health)) => health != :bad or seen < window))
+    taken.filter(window => @answers.all(((seen, health)) => health != :bad or seen < window))
   streak = current.filter(window => @answers.has((window, :good)))
   awaited = current.filter(window => {
     not (@final.has(window) or @answers.has((window, :good)) or @answers.has((window, :bad)))
@@ -66,8 +77,8 @@ fn ModelGate.verdict(self, ended: [Int]) -> GateVerdict {
 }
 
 fn Model.verdict(self) -> Verdict {
-  gates = @gates.map(gate => gate.verdict(@ended))
-  Verdict { is_ready: gates.all(gate => gate.standing == :clear), gates }
+  gates = @gates.map(gate => gate.verdict(@taken))
+  Verdict { is_ready: @left().is_empty() and gates.all(gate => gate.standing == :clear), gates }
 }
 
 type Pair { rollout: Rollout, model: Model }
@@ -80,7 +91,7 @@ fn Pair.new(policies: [Policy], first: Int, step: Int, wait: Int) -> Pair {
 }
 
 fn Pair.poll(edit self, now: Int, store: Store) {
-  (model, questions) = @model.polled(now, store) catch _ {
+  (model, questions) = @model.polled(now, none, store) catch _ {
     expect @rollout.poll(now, (metric, window) => reading_for(store.look_up(metric, window))) fails
     expect @rollout.verdict() == @model.verdict()
     return
@@ -90,6 +101,28 @@ fn Pair.poll(edit self, now: Int, store: Store) {
   poll = @rollout.poll(now, (metric, window) => reading_for(store.look_up(metric, window)))
   expect poll.reports.map(report => (report.policy, report.window)) == questions
   expect poll.verdict == @model.verdict() and poll.verdict == @rollout.verdict()
+}
+
+fn Pair.poll_with_limit(edit self, now: Int, limit: Int?, store: Store) {
+  (model, questions) = @model.polled(now, limit, store) catch _ {
+    expect limited_poll(edit @rollout, now, limit, store) fails StoreDown {}
+    expect @rollout.verdict() == @model.verdict()
+    return
+  }
+
+  @model = model
+  poll = limited_poll(edit @rollout, now, limit, store)
+  expect poll.reports.map(report => (report.policy, report.window)) == questions
+  expect poll.verdict == @model.verdict() and poll.verdict == @rollout.verdict()
+  expect poll.has_windows_left == not @model.left().is_empty()
+}
+
+fn limited_poll(edit rollout: Rollout, now: Int, limit: Int?, store: Store) -> LimitedPoll {
+  rollout.poll_with_limit(
+    now,
+    limit,
+    (metric, window) => reading_for(store.look_up(metric, window)),
+  )
 }
 
 fn policy_for(metric: Str, required_run: Int) -> Policy {
@@ -102,8 +135,31 @@ type Metric = errors | latency
 data Rule { metric: Metric, extra_run: Small }
 type Rules = List<Rule> where 1 <= it.size <= 3
 
+fn policies_for(rules: Rules) -> List<Policy> {
+  rules.map(rule => policy_for(rule.metric.name, 1 + rule.extra_run))
+}
+
+// Most rows are good, so that runs form.
+fn draw_store(edit rng: random.Rng, first: Int, last: Int) -> Store {
+  var store = Store {}
+  for metric in Metric.all {
+    for window in first..=last {
+      store.rows[(metric.name, window)] = match rng.below(20) {
+        0 => :bad
+        1..=3 => :thin
+        4..=10 => :missing
+        else => :good
+      }
+
+      if rng.below(60) == 0 { store.down_at = (metric.name, window) }
+    }
+  }
+
+  store
+}
+
 // Time mostly moves on, and sometimes stands still or goes back. The store's rows are drawn afresh
-// for each poll, and most are good so that runs form.
+// for each poll.
 test "a rollout agrees with the model, whatever its store does" (
   rules: Rules,
   first: Small,
@@ -113,26 +169,58 @@ test "a rollout agrees with the model, whatever its store does" (
 ) {
   var rng = random.new(seed), now = -first - 2
   step = 1 + extra_step
-  policies = rules.map(rule => policy_for(rule.metric.name, 1 + rule.extra_run))
-  var pair = Pair.new(policies, -first, step, 2 * wait / (1 + rng.below(2)))
+  var pair = Pair.new(policies_for(rules), -first, step, 2 * wait / (1 + rng.below(2)))
   for _ in 0..16 {
     now += rng.below(3 * step + 1) - step + rng.below(2)
-    var store = Store {}
-    for metric in Metric.all {
-      for window in -first..=now + 4 * step {
-        store.rows[(metric.name, window)] = match rng.below(20) {
-          0 => :bad
-          1..=3 => :thin
-          4..=10 => :missing
-          else => :good
-        }
-
-        if rng.below(60) == 0 { store.down_at = (metric.name, window) }
-      }
-    }
-
-    pair.poll(now, store)
+    pair.poll(now, draw_store(edit rng, -first, now + 4 * step))
   }
+}
+
+// Here time jumps further, so that windows are often left, and each poll has its own limit or none.
+test "it agrees when polls have limits" (
+  rules: Rules,
+  first: Small,
+  extra_step: Small,
+  wait: Small,
+  seed: u64,
+) {
+  var rng = random.new(seed), now = -first - 2, latest = now
+  step = 1 + extra_step
+  var pair = Pair.new(policies_for(rules), -first, step, 2 * wait / (1 + rng.below(2)))
+  for _ in 0..16 {
+    now += rng.below(8 * step + 1) - 2 * step
+    latest = max(latest, now)
+    store = draw_store(edit rng, -first, latest)
+    match rng.below(8) {
+      0 => pair.poll(now, store)
+      1 => pair.poll_with_limit(now, none, store)
+      else => pair.poll_with_limit(now, 1 + rng.below(4), store)
+    }
+  }
+}
+
+// The rollout has had a poll already, from a store that has changed since.
+test "limited polls of a store that doesn't change end with the verdict of one plain poll" (
+  rules: Rules,
+  wait: Small,
+  seed: u64,
+) {
+  var rng = random.new(seed), limited = Rollout.new(policies_for(rules), 0, 1, 2 * wait)
+  earlier = Store { ..draw_store(edit rng, 0, 20), down_at: none }
+  _ = limited_poll(edit limited, rng.below(10) - 2, 1 + rng.below(8), earlier)
+
+  store = Store { ..draw_store(edit rng, 0, 20), down_at: none }
+  now = rng.below(20)
+  var whole = copy limited
+  expected = whole.poll(now, (metric, window) => reading_for(store.look_up(metric, window)))
+
+  var poll = limited_poll(edit limited, now, 1 + rng.below(4), store)
+  while poll.has_windows_left {
+    expect not poll.verdict.is_ready
+    poll = limited_poll(edit limited, now - rng.below(20), 1 + rng.below(4), store)
+  }
+
+  expect poll.verdict == expected.verdict
 }
 
 test "it agrees on every way that seven windows can be good, missing or bad" {
