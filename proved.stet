@@ -1,7 +1,8 @@
 // The rules about a gate's whole life, and about lookups that fail. This file is only here for its
 // proofs, and the package's users can't import it.
 import ./window_gate {
-  Gate, Policy, Poll, Reading, Report, Rollout, is_after, is_breach, is_good, is_sampled, is_step,
+  Gate, LimitedPoll, Policy, Poll, PollError, Reading, Report, Rollout, is_after, is_breach,
+  is_good, is_sampled, is_step,
 }
 
 must be proved
@@ -116,6 +117,28 @@ pub fn poll_or_fail(
   claim if outages.size == 0 { succeeds }
 
   rollout.poll(now, (metric, window) => {
+    if outages.has((metric, window)) { fail failure }
+    store.get((metric, window))
+  })
+}
+
+// The same for a poll with any limit, or none.
+pub fn limited_poll_or_fail(
+  edit rollout: Rollout,
+  now: Int,
+  limit: Int?,
+  store: Map<(Text, Int), Reading>,
+  outages: Set<(Text, Int)>,
+  failure: LookupFailed,
+) -> LimitedPoll {
+  spec is_refused = limit is some(most) and most < 1
+
+  claim (fails PollError.limit_below_one) == is_refused
+  claim if fails LookupFailed { code } { code == failure.code }
+  claim if fails { identical(rollout, old rollout) }
+  claim if outages.size == 0 and not is_refused { succeeds }
+
+  rollout.poll_with_limit(now, limit, (metric, window) => {
     if outages.has((metric, window)) { fail failure }
     store.get((metric, window))
   })

@@ -141,6 +141,11 @@ pub fn Rollout.poll_with_limit<E>(
   claim if succeeds { result.has_windows_left == @schedule.has_windows_left() }
   claim if succeeds { was_told_what_was_due(old self, self) }
 
+  // Even a poll that goes on to fail asks about no window beyond its limit.
+  claim before ask(_, window, _) {
+    if limit is some(most) { is_within_limit(old @schedule, window, most) }
+  }
+
   var valid_limit: Positive? = none
   if limit is some(most) {
     valid_limit = Positive.of(most) else fail PollError.limit_below_one
@@ -413,6 +418,11 @@ spec fn was_told_what_was_due(before: Rollout, after: Rollout) -> Bool {
       and is_round(track.answers[earlier.size..], before.schedule, after.schedule)
       and came_from_lookup(track.answers[earlier.size..], track.gate.policy.metric)
   }
+}
+
+// The window has been taken up already, or is one of the next `limit`.
+spec fn is_within_limit(schedule: Schedule, window: Int, limit: Int) -> Bool {
+  schedule.is_window(window) and schedule.position_of(window) < schedule.taken_count + limit
 }
 
 spec fn was_good(track: Track, window: Int) -> Bool {
