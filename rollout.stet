@@ -1,5 +1,5 @@
 // Judges a release by several gates, and asks again about windows whose data may be late.
-part proofs/rollout
+part proofs/rollout, proofs/catch_up
 
 import printf
 import ./schedule { Schedule, Wait, is_rising }
