@@ -91,6 +91,7 @@ internal fn Schedule.pending(self) -> List<Int> {
 
   var windows = List<Int>()
   for position in @final_count()..@taken_count {
+    // The list has just the pending windows that come before this one.
     invariant every window: Int {
       windows.has(window)
         == (@is_window(window) and @final_count() <= @position_of(window) < position)

@@ -108,12 +108,6 @@ proof fn poll_is_read(before: Rollout, after: Rollout, store: Store) {
   }
 
   claim has_read(before, after, store)
-
-  prove every at, track in after.tracks {
-    track_has_read(before.tracks[at], track, before.schedule, after.schedule, store)
-  } by {
-    round_is_read(before.tracks[at], track, before.schedule, after.schedule, store)
-  }
 }
 
 spec fn was_told(answers: [Answer], window: Int, reading: Reading?) -> Bool {
@@ -160,21 +154,6 @@ spec fn has_read(before: Rollout, after: Rollout, store: Store) -> Bool {
     }
 }
 
-proof fn round_is_read(before: Track, after: Track, from: Schedule, to: Schedule, store: Store) {
-  require identical(after.gate.policy, before.gate.policy)
-  require after.answers.size >= before.answers.size
-  require identical(after.answers[..before.answers.size], before.answers)
-  require is_round(after.answers[before.answers.size..], from, to)
-  require every answer in after.answers[before.answers.size..] {
-    identical(answer.reading, store.get((after.gate.policy.metric, answer.window)))
-  }
-
-  claim track_has_read(before, after, from, to, store)
-
-  round = after.answers[before.answers.size..]
-  prove identical(after.answers, before.answers + round)
-}
-
 // Two polls in a row read what one would have, had it gone as far.
 proof fn reads_add_up(start: Rollout, middle: Rollout, end: Rollout, store: Store) {
   require has_read(start, middle, store), has_read(middle, end, store)
@@ -182,37 +161,6 @@ proof fn reads_add_up(start: Rollout, middle: Rollout, end: Rollout, store: Stor
 
   prove every at, track in end.tracks {
     track_has_read(start.tracks[at], track, start.schedule, end.schedule, store)
-  } by {
-    track_reads_add_up(
-      start.tracks[at],
-      middle.tracks[at],
-      track,
-      start.schedule,
-      middle.schedule,
-      end.schedule,
-      store,
-    )
-  }
-}
-
-proof fn track_reads_add_up(
-  start: Track,
-  middle: Track,
-  end: Track,
-  from: Schedule,
-  via: Schedule,
-  to: Schedule,
-  store: Store,
-) {
-  require follows(from, via), follows(via, to)
-  require track_has_read(start, middle, from, via, store),
-    track_has_read(middle, end, via, to, store)
-  claim track_has_read(start, end, from, to, store)
-
-  prove every window: Int {
-    (to.is_taken(window) and not from.is_final(window))
-      == ((via.is_taken(window) and not from.is_final(window))
-        or (to.is_taken(window) and not via.is_final(window)))
   }
 }
 
@@ -242,8 +190,6 @@ proof fn same_reads_same_verdict(
       of_b.gates[at],
     )
   }
-
-  prove identical(of_a.gates, of_b.gates)
 }
 
 spec fn knows_the_same(a: Track, b: Track) -> Bool {
@@ -257,18 +203,6 @@ spec fn knows_the_same(a: Track, b: Track) -> Bool {
 proof fn same_reads(start: Track, a: Track, b: Track, from: Schedule, to: Schedule, store: Store) {
   require track_has_read(start, a, from, to, store), track_has_read(start, b, from, to, store)
   claim knows_the_same(a, b)
-
-  prove every answer in a.answers { was_told(a.answers, answer.window, answer.reading) }
-  prove every answer in b.answers { was_told(b.answers, answer.window, answer.reading) }
-}
-
-proof fn same_answers_same_streak(a: Track, b: Track) {
-  require knows_the_same(a, b)
-  claim every window: Int {
-    a.gate.streak_windows().has(window) == b.gate.streak_windows().has(window)
-  }
-
-  prove a.gate.last_breach == b.gate.last_breach
 }
 
 proof fn same_members_same_count(a: Gate, b: Gate, first: Int, last: Int) {
@@ -294,15 +228,12 @@ proof fn same_answers_same_verdict(
   require knows_the_same(a, b), is_true_of(of_a, a, schedule), is_true_of(of_b, b, schedule)
   claim identical(of_a, of_b)
 
-  same_answers_same_streak(a, b)
   pigeonhole(a.gate.streak_windows(), window => window, b.gate.streak_windows())
   pigeonhole(b.gate.streak_windows(), window => window, a.gate.streak_windows())
-  prove of_a.streak == of_b.streak
   prove every window: Int {
     is_awaited(a, schedule, window) == is_awaited(b, schedule, window)
   }
 
-  prove every window: Int { of_a.awaited.has(window) == of_b.awaited.has(window) }
   same_members_sorted(of_a.awaited, of_b.awaited, (x, y) => x < y)
   prove every first: Int {
     every last: Int {
@@ -311,6 +242,4 @@ proof fn same_answers_same_verdict(
   } by {
     same_members_same_count(a.gate, b.gate, first, last)
   }
-
-  prove of_a.standing == of_b.standing
 }

@@ -38,7 +38,6 @@ proof fn run_is_settled(track: Track, schedule: Schedule, first: Int, last: Int)
       if schedule.is_window(window) { schedule.is_taken(window) }
     }
 
-    prove every window in low..=high { is_after(window, track.gate.last_breach) }
     prove every window in low..=high {
       if schedule.is_window(window) { schedule.is_final(window) or was_good(track, window) }
     }
