@@ -119,14 +119,16 @@ demo/main.stet is a longer one. Build it with `stet build demo/main.stet -o tmp/
 |-|-|
 | `Rollout.new(policies, first, step, wait)` | Makes a rollout whose windows are first, first + step and so on. It fails with a RolloutError: `:no_policies`, `:step_below_one` or `:negative_wait`. |
 | `rollout.poll(now, lookup)` | Ends every window up to `now`. Policy by policy, and oldest first, it asks once about each ended window that isn't final. It returns a Poll, with the `reports` in that order and the `verdict`. If the lookup fails, so does this, and the rollout is as it was. |
+| `rollout.poll_with_limit(now, limit, lookup)` | The same, but it takes up at most `limit` new windows. See below. |
 | `rollout.verdict()` | Gives the verdict without polling. |
 
 A window is *final* once a poll has asked about it with at least `wait` later windows ended. A gate
-*awaits* a window that has ended, isn't final, has never had enough samples, and is later than that
-gate's latest breach.
+*awaits* a window that has been asked about, isn't final, has never had enough samples, and is later
+than that gate's latest breach.
 
-A Verdict has `is_ready`, which is true exactly when every gate is clear, and `gates`, with a
-GateVerdict for each policy in order. That has `policy`, `standing`, `streak` and `awaited`.
+A Verdict has `is_ready`, which is true exactly when every gate is clear and no limit has left any
+windows, and `gates`, with a GateVerdict for each policy in order. That has `policy`, `standing`,
+`streak` and `awaited`.
 
 | Standing | The gate |
 |-|-|
@@ -139,12 +141,64 @@ GateVerdict for each policy in order. That has `policy`, `standing`, `streak` an
 - **Ready can go back to hold,** if a later poll finds a breach. A window that's awaited before or
   after the run doesn't hold the release, so a store that always lags a little can't hold it forever.
 - **Time only moves on.** A `now` that's lower than an earlier poll's counts as the earlier one. So
-  give it in the same units as `first`: a poll asks about every window up to it, however many, and
-  keeps their reports in memory.
-- **Nothing is saved.** After a restart, a new rollout catches up in one poll, from what your store
-  shows by then.
+  give it in the same units as `first`: a poll with no limit asks about every window up to it,
+  however many, and keeps their reports in memory.
+- **Nothing is saved.** After a restart, a new rollout catches up from what your store shows by then,
+  in one poll or in several with a limit.
 - **A poll costs what it asks,** and 300,000 polls take about a fifth of a second in all. The one
   that ends a long streak also pays to drop it, about 40 ms for 300,000 windows.
+
+## Catching up a few windows at a time
+After a restart, one poll may have thousands of questions to ask, and a failed lookup would lose all
+its answers. Give each poll a limit, and a failure undoes only that poll.
+
+```stet
+import ops/window_gate { Policy, Reading, Rollout }
+
+fn look_up(_metric: Str, window: Int) -> Reading? {
+  Reading { value: if window == 4 { 0.05 } else { 0.004 }, samples: 500 }
+}
+
+fn main() {
+  policies = [
+    Policy { metric: "error_rate", threshold: :at_most(0.01), min_samples: 100, required_run: 3 },
+  ]
+
+  var rollout = Rollout.new(policies, first: 1, step: 1, wait: 2)
+  loop {
+    poll = rollout.poll_with_limit(7, limit: 3, look_up)
+    Console.print("Asked about {poll.reports.map(report => report.window)}: {poll.verdict}")
+    if not poll.has_windows_left { break }
+  }
+
+  if rollout.verdict().is_ready { Console.print("Promote the release.") }
+}
+```
+```
+Asked about [1, 2, 3]: hold
+error_rate: clear, streak 3 of 3
+Asked about [4, 5, 6]: hold
+error_rate: closed, streak 2 of 3
+Asked about [6, 7]: ready
+error_rate: clear, streak 3 of 3
+Promote the release.
+```
+
+A window is *new* if it has ended and no successful poll has asked about it. `poll_with_limit` takes
+up only the oldest `limit` of those, or all of them if the limit is `none`. It returns a LimitedPoll,
+with `reports`, `verdict` and `has_windows_left`. A limit below 1 fails with
+`PollError.limit_below_one`, and then nothing is asked or changed.
+
+- **The limit counts new windows, and not questions.** Each is asked about for every policy, and so
+  are the earlier windows that aren't final, of which there are at most `wait`.
+- **`now` still ends every window up to it.** Those beyond the limit are *left* for the next polls,
+  whatever number those give. They aren't listed as awaited, but they do count toward the wait of
+  earlier windows.
+- **A rollout holds while any windows are left,** since one of them may be a breach, as window 4 is
+  above. A gate's standing covers only the windows that have been asked about, so go by `is_ready`.
+  If windows end faster than your polls take them up, it holds forever.
+- **Windows that are left cost nothing.** 300,000 polls with a limit of 1 take under a tenth of a
+  second in all, however many are left.
 
 ## What's proved
 For any policy, and any windows in any order, with any repeats:
@@ -169,15 +223,21 @@ For any policy, and any windows in any order, with any repeats:
 For any rollout, after any polls:
 - It's ready only if each gate has its required run in a stretch where every window was good or has
   had its whole wait.
+- It's ready only if every ended window has been asked about, for every policy.
 - A verdict's fields give each gate's true standing, streak and awaited windows, and it's ready
-  exactly when every gate is clear.
-- Every ended window has been asked about, for every policy. Each poll that succeeds records the
-  lookup's answer for just those that weren't final, once each and oldest first, and no window is
-  final before its wait is over.
+  exactly when every gate is clear and no windows are left.
+- A poll asks about no new window beyond its limit, even if it goes on to fail. It takes up the
+  oldest, and leaves some only if it has used its whole limit. `has_windows_left` says whether it did
+  leave any.
+- Each poll that succeeds records the lookup's answer for just the windows that have been taken up
+  and weren't final, for every policy, once each and oldest first. No window is final before it has
+  been asked about and its wait is over.
+- If the lookup's answers don't change, limited polls that catch up to a number end with the same
+  verdict as one poll at that number with no limit.
 - Each gate keeps its policy, and stands where its own answers put it, by the rules above.
-- Only a poll that succeeds changes a rollout. A poll fails just when its lookup does, with that
-  failure, and asks no more. The claims on `poll` are proved for the lookup in proved.stet, which can
-  give any answer or fail.
+- Only a poll that succeeds changes a rollout. A poll with a limit below 1 is refused, and asks
+  nothing. Any other fails just when its lookup does, with that failure, and asks no more. The claims
+  on polls are proved for the lookups in proved.stet, which can give any answer or fail.
 - `Rollout.new` refuses just an empty list of policies, a step below 1 or a negative wait.
 
 The proofs stop at what your lookup says: a gate can't tell whether a reading is true, or whether
@@ -191,8 +251,8 @@ with a new one, or with an older copy.
 - **At run time:** the ranges of the numbers in your policies and readings, as you build them.
 - **Only by tests:** the wording of a printed report or verdict, the list of reports that a poll
   returns, that its lookup gets each question just once and in order, the examples above
-  (test/readme.sh), and speed (test/long_streak.stet, test/any_order.stet and
-  test/long_rollout.stet). The tests also compare the gate with a plain counter, and the rollout with
+  (test/readme.sh), and speed (test/long_streak.stet, test/any_order.stet, test/long_rollout.stet
+  and test/catch_up.stet). The tests also compare the gate with a plain counter, and the rollout with
   a slow model.
 
 Run it all with `stet prove --thorough`, and then `stet test --thorough --scripts`.

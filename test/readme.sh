@@ -21,10 +21,12 @@ stet add "$package" ops/window_gate
 stet run src/main.stet > printed.txt
 diff expected.txt printed.txt
 
-block 3 > src/main.stet
-block 4 > expected.txt
-stet run src/main.stet > printed.txt
-diff expected.txt printed.txt
+for number in 3 5; do
+  block "$number" > src/main.stet
+  block "$((number + 1))" > expected.txt
+  stet run src/main.stet > printed.txt
+  diff expected.txt printed.txt
+done
 
 # Such a program's lookup may evaluate a gate of its own. Code in this folder can't, since the
 # claims on `evaluate` bind its lookups too, so this case isn't in misuse.sh.
