@@ -215,44 +215,48 @@ For any policy, and any windows in any order, with any repeats:
   reading, and leaves it only for a breach at or after it.
 - A report's fields give the gate's true state, and the right reason.
 - `evaluate` asks the lookup just once, for the policy's metric and that window, and records its
-  answer. If the lookup fails, you get its own failure, and the gate is unchanged. This is proved for
-  the lookups in proved.stet, which can give any answer or fail.
-- Every policy and reading that has been built has its numbers in range.
-- The package's own code never panics.
+  answer. If the lookup fails, you get its own failure, and the gate is unchanged.
+- Every policy and reading that has been built has its numbers in range. They're checked each time
+  that you build or change one, and a bad number panics.
+- Apart from that, the package never panics, in a gate or in a rollout. It can run out of memory.
 
 For any rollout, after any polls:
 - It's ready only if each gate has its required run in a stretch where every window was good or has
   had its whole wait.
-- It's ready only if every ended window has been asked about, for every policy.
+- It's ready only if every ended window has been asked about, for every policy. Only a poll that
+  succeeds ends windows, so a ready rollout stays ready while its polls fail.
 - A verdict's fields give each gate's true standing, streak and awaited windows, and it's ready
   exactly when every gate is clear and no windows are left.
-- A poll asks about no new window beyond its limit, even if it goes on to fail. It takes up the
-  oldest, and leaves some only if it has used its whole limit. `has_windows_left` says whether it did
-  leave any.
-- Each poll that succeeds records the lookup's answer for just the windows that have been taken up
-  and weren't final, for every policy, once each and oldest first. No window is final before it has
-  been asked about and its wait is over.
-- If the lookup's answers don't change, limited polls that catch up to a number end with the same
-  verdict as one poll at that number with no limit.
-- Each gate keeps its policy, and stands where its own answers put it, by the rules above.
-- Only a poll that succeeds changes a rollout. A poll with a limit below 1 is refused, and asks
-  nothing. Any other fails just when its lookup does, with that failure, and asks no more. The claims
-  on polls are proved for the lookups in proved.stet, which can give any answer or fail.
+- A poll takes up the oldest new windows, and never more than its limit. It leaves some only if it
+  has used its whole limit, and `has_windows_left` says whether it did.
+- A poll that succeeds records the lookup's answer for each window that has been taken up and wasn't
+  final, and for no other. It does so once for every policy, oldest window first.
+- No window is final before it has been asked about and its wait is over.
+- If the lookup's answers don't change, repeating a limited poll until no windows are left gives the
+  same verdict as one poll at that number with no limit.
+- Each gate keeps its policy, and follows the rules above for the answers that it has had.
+- A poll that fails changes nothing. It fails only with its lookup's own failure, or for a limit
+  below 1, which is always refused.
 - `Rollout.new` refuses just an empty list of policies, a step below 1 or a negative wait.
 
-The proofs stop at what your lookup says: a gate can't tell whether a reading is true, or whether
-your windows are numbered in time order. Nor do they stop you from replacing a gate or a rollout
-with a new one, or with an older copy.
+What a poll records is proved, but how it calls your lookup is only tested:
+- It asks each question once, in order, and none about a window beyond its limit.
+- It asks nothing if its limit is refused.
+- If the lookup fails, the poll asks no more and fails too. It doesn't take that for missing data.
+
+The rules on lookups are proved for stand-ins in proved.stet and proofs/catch_up.stet, which between
+them can give any answer or fail. The proofs take your word that a reading is true, that your windows
+are numbered in time order, and that those up to `now` have really ended. They don't stop you from
+replacing a gate or a rollout with a new one, or with an older copy.
 
 ## What's checked in other ways
 - **By the compiler:** it refuses a program whose lookup changes something, or that writes to a
   gate's policy or streak, or reaches a rollout's gates. test/misuse.sh tests those refusals, and
   that reading is accepted.
 - **At run time:** the ranges of the numbers in your policies and readings, as you build them.
-- **Only by tests:** the wording of a printed report or verdict, the list of reports that a poll
-  returns, that its lookup gets each question just once and in order, the examples above
-  (test/readme.sh), and speed (test/long_streak.stet, test/any_order.stet, test/long_rollout.stet
-  and test/catch_up.stet). The tests also compare the gate with a plain counter, and the rollout with
-  a slow model.
+- **Only by tests:** how a poll calls your lookup, the list of reports that it returns, the wording
+  of a printed report or verdict, the examples above (test/readme.sh), and speed
+  (test/long_streak.stet, test/any_order.stet, test/long_rollout.stet and test/catch_up.stet). The
+  tests also compare the gate with a plain counter, and the rollout with a slow model.
 
 Run it all with `stet prove --thorough`, and then `stet test --thorough --scripts`.
