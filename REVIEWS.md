@@ -52,3 +52,46 @@ private function `ask` in rollout.stet, and they tie only its answers to the loo
 
 The tests caught a slip of each kind, and the committed code has none of them. The prover did refuse
 a poll that records another window's answer, and an `evaluate` that hides a failure or asks twice.
+
+## 2027-01-07, a second look, at 95b1217
+**No bug found.** The review above covered the rules, so this one looked at how a real program would
+call the package, and ship with it.
+
+### What I tried
+- Lookups that read files, with a file that was cut short and then replaced. A slow lookup that a
+  deadline stopped halfway through a poll, and eight rollouts polling at once in tasks. A failed poll
+  changed nothing, and the next one gave the right verdict.
+- 36,000 random limited polls, with windows near 2^53 and at both ends of Int, built as a native
+  program, as JavaScript and as WebAssembly. All three printed the same reports and verdicts.
+- How reports print tiny, huge and nearly equal numbers, and the wording of each refusal.
+- Getting NaN or 0 into a policy by editing it in place, reaching the private modules, and changing a
+  gate from a lookup through a shared port. Each was refused, or panicked as README.md says.
+- Memory over a long life. 20 million polls with short streaks, or with no data, stayed under 15 MB.
+  An unbroken streak keeps about 36 bytes a window.
+- Speed with a rollout kept in a Map, steps chosen to collide in a hash table, a long streak that late
+  breaches keep trimming, and a month of one-minute polls with a day's wait. None took over 4 s.
+- `stet publish`, and `stet prove deps` and `stet release` in a program that had added the package.
+  They pass, except in case 1 below.
+
+### For the owner to decide
+None of these breaks a rule as written. The policy and the rollout are as in the review above.
+
+1. **A program that says `must not panic` can't be released if it polls.** Put that line above either
+   of README.md's rollout examples, in a program that has added the package, and run `stet release`.
+   It fails with "`poll` may panic … It reaches an unproved guard at …/schedule.stet:81", and says the
+   same of `poll_with_limit` and `verdict`. Marking the package `trusted` doesn't help. The example
+   with a lone gate passes, and so does `must only panic explicitly`. I saw no panic, and the
+   package's own proof rules one out, but a reader of "the package never panics" would expect this to
+   work. Should it?
+2. **The wait doesn't cover a window that's partly in.** 1 and 2 are good, and 3 shows 0.0 from the
+   first 100 of its 500 samples. A poll at 3 says ready. The rest then arrive, making it 0.05, and a
+   second poll at 3 says hold. But a caller who copied README.md has promoted the release by then, and
+   a longer wait wouldn't have stopped it. Should a run have to be final, or should README.md say to
+   return none until a window is complete?
+3. **A restart can turn hold into ready.** 1 to 3 are good and 4 is bad, so a poll at 4 holds. It
+   still holds after the store loses 4. A new rollout's poll at 4 then gives `ready` /
+   `error_rate: clear, streak 3 of 3 (awaiting 4)`. The ticket on rollouts settled that nothing is
+   saved, but README.md warns of a forgotten breach only for a lone gate.
+4. **Policies can't be read straight from JSON.** The compiler refuses
+   `data Config is Json { policies: List<Policy> }`, because Threshold has no JSON form. A tool that
+   keeps its policies in a file has to declare its own types and convert them. Nothing asks for more.
