@@ -348,3 +348,47 @@ test "a plain poll takes up all the windows that were left" {
   _ = limited_poll(edit rollout, 5, limit: 1, store)
   expect poll_asking(edit rollout, 0, store, [errors], [2, 3, 4, 5]).verdict.is_ready
 }
+
+test "a ready rollout holds once a lookup fails, since that poll may have missed a breach" {
+  var rollout = Rollout.new([errors], first: 1, step: 1, wait: 2)
+  var store = Store { down_at: ("error_rate", 5) }
+  store.put(errors, [1, 2, 3, 5], good)
+  store.put(errors, [4], bad)
+  expect printed(poll_store(edit rollout, 3, store).verdict)
+    == "ready / error_rate: clear, streak 3 of 3"
+  expect poll_store(edit rollout, 5, store) fails StoreDown { window: 5 }
+  expect printed(rollout.verdict()) == "hold / error_rate: clear, streak 3 of 3"
+
+  store.down_at = none
+  expect printed(poll_asking(edit rollout, 5, store, [errors], [2, 3, 4, 5]).verdict)
+    == "hold / error_rate: closed, streak 1 of 3"
+}
+
+test "a refused limit neither starts that hold nor ends it, and a poll that succeeds ends it" {
+  var rollout = Rollout.new([errors], first: 1, step: 1, wait: 2), store = Store {}
+  store.put(errors, List.filled_by(9, at => at + 1), good)
+  expect poll_store(edit rollout, 3, store).verdict.is_ready
+  expect limited_poll(edit rollout, 9, limit: 0, store) fails PollError.limit_below_one
+  expect rollout.verdict().is_ready
+
+  store.down_at = ("error_rate", 2)
+  expect poll_store(edit rollout, 9, store) fails StoreDown { window: 2 }
+  held = rollout.verdict()
+  expect printed(held) == "hold / error_rate: clear, streak 3 of 3"
+  expect limited_poll(edit rollout, 9, limit: 0, store) fails PollError.limit_below_one
+  expect rollout.verdict() == held
+
+  store.down_at = none
+  expect printed(poll_asking(edit rollout, 4, store, [errors], [2, 3, 4]).verdict)
+    == "ready / error_rate: clear, streak 4 of 3"
+}
+
+test "a poll of any number ends that hold, even one that has nothing to ask" {
+  var rollout = Rollout.new([errors], first: 1, step: 1, wait: 0)
+  var store = Store { down_at: ("error_rate", 4) }
+  store.put(errors, [1, 2, 3], good)
+  ready = poll_store(edit rollout, 3, store).verdict
+  expect limited_poll(edit rollout, 4, limit: each(none, 1), store) fails StoreDown { window: 4 }
+  expect ready.is_ready and not rollout.verdict().is_ready
+  expect poll_asking(edit rollout, each(smallest, 3), store, [errors], []).verdict == ready
+}
