@@ -68,7 +68,11 @@ pub type Rollout { tracks: List<Track>, schedule: Schedule }
     }
   }
 
-  // These also bind any method that's added later.
+  // These also bind any method that's added later. A release never goes out on what was known
+  // before a lookup failed.
+  claim every method {
+    if ask failed _ { not @verdict().is_ready }
+  }
   claim every method { identical(self, old self) or (succeeds and ask returned _) }
   claim every method {
     @tracks.size == (old @tracks).size

@@ -2,7 +2,9 @@
 // every answer, marks each window final as it asks, and tries every pair of windows as the ends of
 // a run.
 import random
-import window_gate { GateVerdict, LimitedPoll, Policy, Reading, Rollout, Standing, Verdict }
+import window_gate {
+  GateVerdict, LimitedPoll, Policy, PollError, Reading, Rollout, Standing, Verdict,
+}
 
 type Health = good | missing | thin | bad
 
@@ -22,6 +24,7 @@ type Model {
   wait: Int,
   ended: List<Int> = [],
   taken: List<Int> = [],
+  failures_since_success: Int = 0,
 }
 
 type Store { rows: Map<(Text, Int), Health> = Map(), down_at: (Text, Int)? = none }
@@ -36,7 +39,7 @@ fn Store.look_up(self, metric: Str, window: Int) -> Health {
 
 // Returns the model after the poll, and the questions that it asked.
 fn Model.polled(self, now: Int, limit: Int?, store: Store) -> (Model, List<(Policy, Int)>) {
-  var model = copy self, questions = List<(Policy, Int)>()
+  var model = Model { ..self, failures_since_success: 0 }, questions = List<(Policy, Int)>()
   while model.next <= now {
     model.ended.push(model.next)
     model.next += @step
@@ -78,7 +81,8 @@ fn ModelGate.verdict(self, taken: [Int]) -> GateVerdict {
 
 fn Model.verdict(self) -> Verdict {
   gates = @gates.map(gate => gate.verdict(@taken))
-  Verdict { is_ready: @left().is_empty() and gates.all(gate => gate.standing == :clear), gates }
+  are_clear = gates.all(gate => gate.standing == :clear)
+  Verdict { is_ready: are_clear and @left().is_empty() and @failures_since_success == 0, gates }
 }
 
 type Pair { rollout: Rollout, model: Model }
@@ -92,6 +96,7 @@ fn Pair.new(policies: [Policy], first: Int, step: Int, wait: Int) -> Pair {
 
 fn Pair.poll(edit self, now: Int, store: Store) {
   (model, questions) = @model.polled(now, none, store) catch _ {
+    @model.failures_since_success += 1
     expect @rollout.poll(now, (metric, window) => reading_for(store.look_up(metric, window))) fails
     expect @rollout.verdict() == @model.verdict()
     return
@@ -104,7 +109,14 @@ fn Pair.poll(edit self, now: Int, store: Store) {
 }
 
 fn Pair.poll_with_limit(edit self, now: Int, limit: Int?, store: Store) {
+  if limit is some(most) and most < 1 {
+    expect limited_poll(edit @rollout, now, limit, store) fails PollError.limit_below_one
+    expect @rollout.verdict() == @model.verdict()
+    return
+  }
+
   (model, questions) = @model.polled(now, limit, store) catch _ {
+    @model.failures_since_success += 1
     expect limited_poll(edit @rollout, now, limit, store) fails StoreDown {}
     expect @rollout.verdict() == @model.verdict()
     return
@@ -177,6 +189,7 @@ test "a rollout agrees with the model, whatever its store does" (
 }
 
 // Here time jumps further, so that windows are often left, and each poll has its own limit or none.
+// Some limits are refused.
 test "it agrees when polls have limits" (
   rules: Rules,
   first: Small,
@@ -191,9 +204,10 @@ test "it agrees when polls have limits" (
     now += rng.below(8 * step + 1) - 2 * step
     latest = max(latest, now)
     store = draw_store(edit rng, -first, latest)
-    match rng.below(8) {
+    match rng.below(9) {
       0 => pair.poll(now, store)
       1 => pair.poll_with_limit(now, none, store)
+      2 => pair.poll_with_limit(now, -rng.below(2), store)
       else => pair.poll_with_limit(now, 1 + rng.below(4), store)
     }
   }
