@@ -26,6 +26,9 @@
 12. My poll never takes up more new windows than its limit.
 13. If my store doesn't change, catching up by several limited polls ends with the same verdict as
     one poll with no limit.
+14. My rollout is ready exactly when every gate is clear, no windows are left, and no lookup has
+    failed since its last successful poll.
+15. A failed poll holds my release, and changes nothing else.
 
 A gate's rules are about the readings that it's told of. A rollout doesn't ask about a final window,
 so its gates never hear of data that comes after that.
@@ -56,18 +59,19 @@ so its gates never hear of data that comes after that.
   policies. The rest are left for the next polls, whatever number those give, and it says whether
   any are.
 - A limit is for one poll. One below 1 is refused without a panic: nothing is asked, and that poll's
-  number doesn't count.
+  number doesn't count. That isn't a failed poll, so it neither starts a hold nor ends one.
 - Policy by policy, and oldest window first, a poll asks once about each window that it or an
   earlier poll has taken up, and that isn't final. A window is final once it's been asked about with
   at least the wait's count of later windows ended, even if those are left.
-- If the lookup fails, the poll asks no more and fails with that failure. The whole rollout is as it
-  was, so that poll's number doesn't count either.
+- If the lookup fails, the poll asks no more and fails with that failure. The gates and windows are
+  as they were, so that poll's number doesn't count either. The rollout holds until a poll succeeds,
+  whatever its number, and even if it has nothing to ask.
 - A gate awaits a window that has been taken up, isn't final, has never had enough samples, and is
   later than that gate's latest breach.
 - A gate that isn't open is closed. An open one is clear if its streak includes the required run
   with no awaited window between its first and last, and otherwise it's waiting.
-- A rollout is ready exactly when every gate is clear and no windows are left. A later breach can
-  put it back on hold, and so can a later poll that leaves windows.
+- A later breach can put a ready rollout back on hold, and so can a later poll that fails or leaves
+  windows.
 - A poll that asks little is quick and needs little memory, however long the rollout has run and
   however many windows are left. Dropping a streak's windows at a breach takes time once for each of
   them.

@@ -118,7 +118,7 @@ demo/main.stet is a longer one. Build it with `stet build demo/main.stet -o tmp/
 | Call | What it does |
 |-|-|
 | `Rollout.new(policies, first, step, wait)` | Makes a rollout whose windows are first, first + step and so on. It fails with a RolloutError: `:no_policies`, `:step_below_one` or `:negative_wait`. |
-| `rollout.poll(now, lookup)` | Ends every window up to `now`. Policy by policy, and oldest first, it asks once about each ended window that isn't final. It returns a Poll, with the `reports` in that order and the `verdict`. If the lookup fails, so does this, and the rollout is as it was. |
+| `rollout.poll(now, lookup)` | Ends every window up to `now`. Policy by policy, and oldest first, it asks once about each ended window that isn't final. It returns a Poll, with the `reports` in that order and the `verdict`. If the lookup fails, so does this, and the rollout holds. |
 | `rollout.poll_with_limit(now, limit, lookup)` | The same, but it takes up at most `limit` new windows. See below. |
 | `rollout.verdict()` | Gives the verdict without polling. |
 
@@ -126,9 +126,9 @@ A window is *final* once a poll has asked about it with at least `wait` later wi
 *awaits* a window that has been asked about, isn't final, has never had enough samples, and is later
 than that gate's latest breach.
 
-A Verdict has `is_ready`, which is true exactly when every gate is clear and no limit has left any
-windows, and `gates`, with a GateVerdict for each policy in order. That has `policy`, `standing`,
-`streak` and `awaited`.
+A Verdict has `is_ready`, which is true exactly when every gate is clear, no limit has left any
+windows, and no lookup has failed since the last successful poll. It also has `gates`, with a
+GateVerdict for each policy in order. That has `policy`, `standing`, `streak` and `awaited`.
 
 | Standing | The gate |
 |-|-|
@@ -140,6 +140,9 @@ windows, and `gates`, with a GateVerdict for each policy in order. That has `pol
   window again, so a breach that comes after that is missed.
 - **Ready can go back to hold,** if a later poll finds a breach. A window that's awaited before or
   after the run doesn't hold the release, so a store that always lags a little can't hold it forever.
+- **A failed lookup holds the release until a poll succeeds,** and changes nothing else. The gates
+  and windows are as they were, and the failed poll's `now` doesn't count. So try again with a `now`
+  that's at least as high: a lower one ends the hold too, without asking about the newer windows.
 - **Time only moves on.** A `now` that's lower than an earlier poll's counts as the earlier one. So
   give it in the same units as `first`: a poll with no limit asks about every window up to it,
   however many, and keeps their reports in memory.
@@ -187,7 +190,8 @@ Promote the release.
 A window is *new* if it has ended and no successful poll has asked about it. `poll_with_limit` takes
 up only the oldest `limit` of those, or all of them if the limit is `none`. It returns a LimitedPoll,
 with `reports`, `verdict` and `has_windows_left`. A limit below 1 fails with
-`PollError.limit_below_one`, and then nothing is asked or changed.
+`PollError.limit_below_one`, and then nothing is asked or changed. So it neither starts the hold for
+a failed lookup, nor ends it.
 
 - **The limit counts new windows, and not questions.** Each is asked about for every policy, and so
   are the earlier windows that aren't final, of which there are at most `wait`.
@@ -224,9 +228,10 @@ For any rollout, after any polls:
 - It's ready only if each gate has its required run in a stretch where every window was good or has
   had its whole wait.
 - It's ready only if every ended window has been asked about, for every policy. Only a poll that
-  succeeds ends windows, so a ready rollout stays ready while its polls fail.
+  succeeds ends windows.
 - A verdict's fields give each gate's true standing, streak and awaited windows, and it's ready
-  exactly when every gate is clear and no windows are left.
+  exactly when every gate is clear, no windows are left, and no poll has failed with its lookup's
+  failure since the last one that succeeded.
 - A poll takes up the oldest new windows, and never more than its limit. It leaves some only if it
   has used its whole limit, and `has_windows_left` says whether it did.
 - A poll that succeeds records the lookup's answer for each window that has been taken up and wasn't
@@ -235,8 +240,8 @@ For any rollout, after any polls:
 - If the lookup's answers don't change, repeating a limited poll until no windows are left gives the
   same verdict as one poll at that number with no limit.
 - Each gate keeps its policy, and follows the rules above for the answers that it has had.
-- A poll that fails changes nothing. It fails only with its lookup's own failure, or for a limit
-  below 1, which is always refused.
+- A poll fails only with its lookup's own failure, which holds the release and changes nothing else,
+  or for a limit below 1, which is always refused and changes nothing at all.
 - `Rollout.new` refuses just an empty list of policies, a step below 1 or a negative wait.
 
 What a poll records is proved, but how it calls your lookup is only tested:

@@ -1,5 +1,6 @@
 // The rules about a gate's whole life, and about lookups that fail. This file is only here for its
 // proofs, and the package's users can't import it.
+import ./rollout { is_only_held }
 import ./window_gate {
   Gate, LimitedPoll, Policy, Poll, PollError, Reading, Report, Rollout, is_after, is_breach,
   is_good, is_sampled, is_step,
@@ -111,8 +112,10 @@ pub fn poll_or_fail(
   outages: Set<(Text, Int)>,
   failure: LookupFailed,
 ) -> Poll {
-  // The caller gets the lookup's own failure, and the rollout that it had.
-  claim if fails LookupFailed { code } { identical(rollout, old rollout) and code == failure.code }
+  // The caller gets the lookup's own failure, and the rollout that it had, but on hold.
+  claim if fails LookupFailed { code } {
+    is_only_held(old rollout, rollout) and code == failure.code
+  }
 
   claim if outages.size == 0 { succeeds }
 
@@ -135,7 +138,8 @@ pub fn limited_poll_or_fail(
 
   claim (fails PollError.limit_below_one) == is_refused
   claim if fails LookupFailed { code } { code == failure.code }
-  claim if fails { identical(rollout, old rollout) }
+  claim if is_refused { identical(rollout, old rollout) }
+  claim if fails and not is_refused { is_only_held(old rollout, rollout) }
   claim if outages.size == 0 and not is_refused { succeeds }
 
   rollout.poll_with_limit(now, limit, (metric, window) => {

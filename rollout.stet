@@ -22,8 +22,8 @@ pub type Standing =
 // `awaited` is the windows since the latest breach whose data may still come, oldest first.
 pub data GateVerdict { policy: Policy, standing: Standing, streak: Int, awaited: List<Int> }
 
-// It's ready when every gate is clear and no windows are left. The gates are in the order of their
-// policies.
+// It's ready when every gate is clear, no windows are left and the last poll didn't fail. The gates
+// are in the order of their policies.
 pub data Verdict { is_ready: Bool, gates: List<GateVerdict> }
 
 // A report for each question that a poll asked, in order, and the verdict after the last.
@@ -58,7 +58,12 @@ type Track { gate: Gate, answers: ProofOnly<List<Answer>> = proof_only([]) }
   }
 
 // A gate for each policy, and the windows that they share.
-pub type Rollout { tracks: List<Track>, schedule: Schedule }
+pub type Rollout {
+  tracks: List<Track>,
+  schedule: Schedule,
+  // A lookup has failed, and no poll has succeeded since.
+  last_poll_failed: Bool = false,
+}
   claim @tracks.size >= 1
 
   // Each gate has been told of every window that polls have taken up, and of no other.
@@ -71,9 +76,18 @@ pub type Rollout { tracks: List<Track>, schedule: Schedule }
   // These also bind any method that's added later. A release never goes out on what was known
   // before a lookup failed.
   claim every method {
-    if ask failed _ { not @verdict().is_ready }
+    if @verdict() returns verdict { not (verdict.is_ready and ask failed _) }
   }
-  claim every method { identical(self, old self) or (succeeds and ask returned _) }
+  // Only a poll starts that hold, or ends it.
+  claim every pub method {
+    @last_poll_failed == old @last_poll_failed or Rollout.advance called
+  }
+
+  claim every method {
+    (identical(@tracks, old @tracks) and identical(@schedule, old @schedule))
+      or (succeeds and ask returned _)
+  }
+
   claim every method {
     @tracks.size == (old @tracks).size
       and every at, track in @tracks { identical(track.gate.policy, (old @tracks)[at].gate.policy) }
@@ -88,6 +102,7 @@ pub fn Rollout.new(policies: [Policy], first: Int, step: Int, wait: Int) -> Roll
     result.schedule.first == first
       and result.schedule.step == step
       and result.schedule.wait == wait
+      and not result.last_poll_failed
       and result.tracks.size == policies.size
       and every at, track in result.tracks {
         identical(track.gate.policy, policies[at]) and track.answers.size == 0
@@ -104,7 +119,8 @@ pub fn Rollout.new(policies: [Policy], first: Int, step: Int, wait: Int) -> Roll
 }
 
 // Ends every window up to `now`, and asks about each ended one that isn't final. If the lookup
-// fails, so does this call, and the rollout stays as it was.
+// fails, so does this call. The gates and windows then stay as they were, and the rollout holds
+// until a poll succeeds.
 pub fn Rollout.poll<E>(
   edit self,
   now: Int,
@@ -112,7 +128,7 @@ pub fn Rollout.poll<E>(
 ) -> Poll fails E {
   claim fails == (ask failed _)
   claim before ask(_, _, _) { ask never failed }
-  claim if fails { identical(self, old self) }
+  claim if fails { is_only_held(old self, self) } else { not @last_poll_failed }
   claim if succeeds { identical(@schedule, (old @schedule).advanced_to(now)) }
   claim if succeeds {
     is_true_verdict(result.verdict, self) and not @schedule.has_windows_left()
@@ -134,9 +150,10 @@ pub fn Rollout.poll_with_limit<E>(
   spec is_refused = limit is some(most) and most < 1
 
   claim fails == (is_refused or ask failed _)
-  claim if is_refused { ask never called }
+  claim if is_refused { ask never called and identical(self, old self) }
   claim before ask(_, _, _) { ask never failed }
-  claim if fails { identical(self, old self) }
+  claim if ask failed _ { is_only_held(old self, self) }
+  claim if succeeds { not @last_poll_failed }
   claim if succeeds {
     identical(@schedule, (old @schedule).advanced_to(now, limit))
   }
@@ -166,7 +183,7 @@ fn Rollout.advance<E>(
   lookup: readonly fn(Str, Int) -> Reading? fails E,
 ) -> Poll fails E {
   claim fails == (ask failed _)
-  claim if fails { identical(self, old self) }
+  claim if fails { is_only_held(old self, self) } else { not @last_poll_failed }
   claim if succeeds {
     identical(@schedule, (old @schedule).advanced_to(now, limit))
   }
@@ -174,8 +191,11 @@ fn Rollout.advance<E>(
   claim if succeeds { is_true_verdict(result.verdict, self) }
   claim if succeeds { was_told_what_was_due(old self, self) }
 
-  // All the questions come before any change, so a failure leaves nothing to undo. Copying the
-  // gates to undo it would cost as much as their streaks are long.
+  // The poll counts as failed until it has all its answers.
+  @last_poll_failed = true
+
+  // All the questions come before any other change, so a failure leaves nothing to undo. Copying
+  // the gates to undo it would cost as much as their streaks are long.
   schedule = @schedule.advanced_to(now, limit)
   var rounds = List<List<Answer>>()
   for at, track in @tracks {
@@ -196,6 +216,7 @@ fn Rollout.advance<E>(
   }
 
   @schedule = schedule
+  @last_poll_failed = false
   Poll { reports, verdict: @verdict() }
 }
 
@@ -285,8 +306,9 @@ pub fn Rollout.verdict(self) -> Verdict {
     gates.push(gate)
   }
 
-  // Any window that's left could hold a breach.
-  is_ready = gates.all(gate => gate.standing is :clear) and not @schedule.has_windows_left()
+  // There could be a breach in any window that's left, or that a failed poll was to ask about.
+  are_clear = gates.all(gate => gate.standing is :clear)
+  is_ready = are_clear and not @schedule.has_windows_left() and not @last_poll_failed
   Verdict { is_ready, gates }
 }
 
@@ -424,6 +446,11 @@ spec fn was_told_what_was_due(before: Rollout, after: Rollout) -> Bool {
   }
 }
 
+// All that a failed lookup does to a rollout.
+internal spec fn is_only_held(before: Rollout, after: Rollout) -> Bool {
+  identical(after, Rollout { ..before, last_poll_failed: true })
+}
+
 // The window has been taken up already, or is one of the next `limit`.
 spec fn is_within_limit(schedule: Schedule, window: Int, limit: Int) -> Bool {
   schedule.is_window(window) and schedule.position_of(window) < schedule.taken_count + limit
@@ -474,7 +501,8 @@ spec fn is_true_of(verdict: GateVerdict, track: Track, schedule: Schedule) -> Bo
 
 spec fn is_true_verdict(verdict: Verdict, rollout: Rollout) -> Bool {
   are_clear = every gate in verdict.gates { gate.standing is :clear }
-  verdict.is_ready == (are_clear and not rollout.schedule.has_windows_left())
+  is_held = rollout.last_poll_failed or rollout.schedule.has_windows_left()
+  verdict.is_ready == (are_clear and not is_held)
     and verdict.gates.size == rollout.tracks.size
     and every at, gate in verdict.gates { is_true_of(gate, rollout.tracks[at], rollout.schedule) }
 }

@@ -32,7 +32,7 @@ pub fn catch_up_both_ways(
 
     invariant follows(start.schedule, limited.schedule)
     invariant limited.schedule.ended_count == whole.schedule.ended_count
-    invariant is_true_verdict(last.verdict, limited)
+    invariant is_true_verdict(last.verdict, limited) and not limited.last_poll_failed
     invariant last.has_windows_left == limited.schedule.has_windows_left()
 
     spec before = limited
@@ -58,6 +58,7 @@ fn poll_store(edit rollout: Rollout, now: Int, store: Store) -> Poll {
   claim if is_unchanged(store) { has_read(old rollout, rollout, store) }
   claim is_true_verdict(result.verdict, rollout)
   claim identical(rollout.schedule, (old rollout).schedule.advanced_to(now))
+  claim not rollout.last_poll_failed
 
   spec before = rollout
   poll = rollout.poll(now, (metric, window) => store.get((metric, window)))
@@ -79,6 +80,7 @@ fn poll_store_with_limit(
   claim if is_unchanged(store) { has_read(old rollout, rollout, store) }
   claim identical(rollout.schedule, (old rollout).schedule.advanced_to(now, limit))
   claim succeeds and result.has_windows_left == rollout.schedule.has_windows_left()
+  claim succeeds and not rollout.last_poll_failed
 
   spec before = rollout
   poll = rollout.poll_with_limit(now, limit, (metric, window) => store.get((metric, window)))
@@ -174,6 +176,7 @@ proof fn same_reads_same_verdict(
   of_b: Verdict,
 ) {
   require has_read(start, a, store), has_read(start, b, store), identical(a.schedule, b.schedule)
+  require a.last_poll_failed == b.last_poll_failed
   require is_true_verdict(of_a, a), is_true_verdict(of_b, b)
   claim identical(of_a, of_b)
 

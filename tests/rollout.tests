@@ -196,7 +196,7 @@ test "two policies for one metric each get a gate, and a question" {
   expect poll.reports.map(report => report.streak) == [1, 2, 0, 0, 1, 2]
 }
 
-test "a poll that fails asks no more, and leaves the whole rollout as it was" {
+test "a poll that fails asks no more, and leaves the gates and windows as they were" {
   var rollout = Rollout.new([errors, uptime], first: 1, step: 1, wait: 2)
   var store = Store { down_at: ("uptime", 2) }
   store.put(errors, [1, 2, 3], good)
