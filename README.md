@@ -151,6 +151,42 @@ GateVerdict for each policy in order. That has `policy`, `standing`, `streak` an
 - **A poll costs what it asks,** and 300,000 polls take about a fifth of a second in all. The one
   that ends a long streak also pays to drop it, about 40 ms for 300,000 windows.
 
+## Polling by a clock
+Here windows of 60 seconds begin at second 0, so the third is still running until second 180.
+
+```stet
+import ops/window_gate { Policy, Reading, Rollout }
+
+const started_at = 0
+const length = 60
+
+// Query your store for the samples from second `start` up to second `start + length`.
+fn look_up(_metric: Str, _start: Int) -> Reading? { Reading { value: 0.004, samples: 500 } }
+
+fn main() {
+  policies = [
+    Policy { metric: "error_rate", threshold: :at_most(0.01), min_samples: 100, required_run: 3 },
+  ]
+
+  var rollout = Rollout.new(policies, first: started_at, step: length, wait: 0)
+  for now in [1, 61, 121, 179, 180] {
+    Console.print("At second {now}: {rollout.poll(now, look_up).verdict}")
+  }
+}
+```
+```
+At second 1: hold
+error_rate: closed, streak 0 of 3
+At second 61: hold
+error_rate: closed, streak 1 of 3
+At second 121: hold
+error_rate: closed, streak 2 of 3
+At second 179: hold
+error_rate: closed, streak 2 of 3
+At second 180: ready
+error_rate: clear, streak 3 of 3
+```
+
 ## Catching up a few windows at a time
 After a restart, one poll may have thousands of questions to ask, and a failed lookup would lose all
 its answers. Give each poll a limit, and a failure undoes only that poll.

@@ -14,16 +14,13 @@ block() {
 cd "$folder"
 mkdir src
 cp "$package/package.stet" .
-block 1 > src/main.stet
-block 2 > expected.txt
-
 stet add "$package" ops/window_gate
-stet run src/main.stet > printed.txt
-diff expected.txt printed.txt
 
-for number in 3 5; do
-  block "$number" > src/main.stet
-  block "$((number + 1))" > expected.txt
+# Each example is followed by a block with what it prints.
+examples=$(grep -c '^```stet' "$package/README.md")
+for number in $(seq "$examples"); do
+  block "$((2 * number - 1))" > src/main.stet
+  block "$((2 * number))" > expected.txt
   stet run src/main.stet > printed.txt
   diff expected.txt printed.txt
 done
