@@ -60,8 +60,9 @@ A Report has `policy`, `window`, `is_open`, `streak` and `reason`, and prints as
 | `:superseded` | is good, but it or a later window has broken the threshold | is unchanged |
 
 ## Using a gate well
-- **Number your windows in time order,** by any Ints, such as their start times. Evaluate a window
-  once it has ended. Don't let windows overlap, or one lucky stretch will count several times.
+- **Number your windows in time order,** by any Ints. If you go by a clock, number each by its end
+  time. Evaluate a window once it has ended. Don't let windows overlap, or one lucky stretch will
+  count several times.
 - **To pick up late data, evaluate the window again.** The gate knows only what it's been told, so a
   window that you skip is one without data. Order and repeats don't matter: each window counts once,
   at its place in time. So a late breach leaves the good windows that came after it in the streak,
@@ -152,7 +153,11 @@ GateVerdict for each policy in order. That has `policy`, `standing`, `streak` an
   that ends a long streak also pays to drop it, about 40 ms for 300,000 windows.
 
 ## Polling by a clock
-Here windows of 60 seconds begin at second 0, so the third is still running until second 180.
+**If you poll by a clock, number each window by its end time.** The package has no clock, so a poll
+ends every window up to its number. With an earlier number, a window would count while it's still
+running.
+
+Here windows of 60 seconds begin at second 0, so they're numbered 60, 120, 180 and so on.
 
 ```stet
 import ops/window_gate { Policy, Reading, Rollout }
@@ -160,15 +165,15 @@ import ops/window_gate { Policy, Reading, Rollout }
 const started_at = 0
 const length = 60
 
-// Query your store for the samples from second `start` up to second `start + length`.
-fn look_up(_metric: Str, _start: Int) -> Reading? { Reading { value: 0.004, samples: 500 } }
+// Query your store for the samples from second `end - length` up to second `end`.
+fn look_up(_metric: Str, _end: Int) -> Reading? { Reading { value: 0.004, samples: 500 } }
 
 fn main() {
   policies = [
     Policy { metric: "error_rate", threshold: :at_most(0.01), min_samples: 100, required_run: 3 },
   ]
 
-  var rollout = Rollout.new(policies, first: started_at, step: length, wait: 0)
+  var rollout = Rollout.new(policies, first: started_at + length, step: length, wait: 0)
   for now in [1, 61, 121, 179, 180] {
     Console.print("At second {now}: {rollout.poll(now, look_up).verdict}")
   }

@@ -392,3 +392,30 @@ test "a poll of any number ends that hold, even one that has nothing to ask" {
   expect ready.is_ready and not rollout.verdict().is_ready
   expect poll_asking(edit rollout, each(smallest, 3), store, [errors], []).verdict == ready
 }
+
+test "a window that's numbered by its end time isn't asked about while it's running" {
+  var rollout = Rollout.new([errors], first: 60, step: 60, wait: 0), store = Store {}
+  store.put(errors, [60, 120, 180], good)
+  _ = poll_asking(edit rollout, 1, store, [errors], [])
+  _ = poll_asking(edit rollout, 61, store, [errors], [60])
+  _ = poll_asking(edit rollout, 121, store, [errors], [120])
+  expect printed(poll_asking(edit rollout, 179, store, [errors], []).verdict)
+    == "hold / error_rate: closed, streak 2 of 3"
+  expect printed(poll_asking(edit rollout, 180, store, [errors], [180]).verdict)
+    == "ready / error_rate: clear, streak 3 of 3"
+}
+
+type Seconds = Int where 0 <= it <= 150
+
+test "so windows that start well and finish bad never count, whenever the polls come" (
+  started_at: Seconds,
+  pauses: List<Seconds>,
+) {
+  var rollout = Rollout.new([errors], first: started_at + 60, step: 60, wait: each(0, 2))
+  var now = Int(started_at)
+  for pause in pauses {
+    now += pause
+    poll = rollout.poll(now, (_, end) => if now < end { good } else { bad })
+    expect poll.verdict.gates[0].streak == 0
+  }
+}
