@@ -192,6 +192,43 @@ At second 180: ready
 error_rate: clear, streak 3 of 3
 ```
 
+## A window that's partly in
+Here window 3 looks good from the first 100 of its 500 samples, and is bad once they're all in.
+
+```stet
+import ops/window_gate { Policy, Reading, Rollout }
+
+data Row { reading: Reading, is_complete: Bool }
+
+fn look_up(store: Map<Int, Row>, window: Int) -> Reading? {
+  row = try store.get(window)
+  row.reading
+}
+
+fn main() {
+  policies = [
+    Policy { metric: "error_rate", threshold: :at_most(0.01), min_samples: 100, required_run: 3 },
+  ]
+
+  good = Row { reading: Reading { value: 0.004, samples: 500 }, is_complete: true }
+  partial = Row { reading: Reading { value: 0.0, samples: 100 }, is_complete: false }
+  whole = Row { reading: Reading { value: 0.05, samples: 500 }, is_complete: true }
+
+  var rollout = Rollout.new(policies, first: 1, step: 1, wait: 2)
+  for third in [partial, whole] {
+    store = Map.of_pairs([(1, good), (2, good), (3, third)])
+    poll = rollout.poll(3, (_, window) => look_up(store, window))
+    Console.print("{poll.verdict}")
+  }
+}
+```
+```
+hold
+error_rate: closed, streak 2 of 3 (awaiting 3)
+hold
+error_rate: closed, streak 0 of 3
+```
+
 ## Catching up a few windows at a time
 After a restart, one poll may have thousands of questions to ask, and a failed lookup would lose all
 its answers. Give each poll a limit, and a failure undoes only that poll.
