@@ -8,7 +8,7 @@ Add it to a Stet program with `stet add DIR ops/window_gate`, where DIR is this 
 ```stet
 import ops/window_gate { Gate, Policy, Reading }
 
-// Query your own store here. None means that the window has no data.
+// Query your own store here. None means that the window has no data, or isn't complete yet.
 fn look_up(_metric: Str, window: Int) -> Reading? {
   if window == 2 { none } else { Reading { value: 0.004, samples: 500 } }
 }
@@ -63,6 +63,8 @@ A Report has `policy`, `window`, `is_open`, `streak` and `reason`, and prints as
 - **Number your windows in time order,** by any Ints. If you go by a clock, number each by its end
   time. Evaluate a window once it has ended. Don't let windows overlap, or one lucky stretch will
   count several times.
+- **Answer "no data" until a window is complete.** A reading with enough samples counts at once, even
+  if it's only part of its window.
 - **To pick up late data, evaluate the window again.** The gate knows only what it's been told, so a
   window that you skip is one without data. Order and repeats don't matter: each window counts once,
   at its place in time. So a late breach leaves the good windows that came after it in the streak,
@@ -193,6 +195,11 @@ error_rate: clear, streak 3 of 3
 ```
 
 ## A window that's partly in
+**Have your lookup answer "no data" until the window is complete.** The package can't tell part of a
+window from all of it, so a reading with enough samples counts at once, and can release. No wait
+prevents that. A window with no data is asked about again, so make the wait long enough for it to be
+completed.
+
 Here window 3 looks good from the first 100 of its 500 samples, and is bad once they're all in.
 
 ```stet
@@ -202,7 +209,7 @@ data Row { reading: Reading, is_complete: Bool }
 
 fn look_up(store: Map<Int, Row>, window: Int) -> Reading? {
   row = try store.get(window)
-  row.reading
+  if row.is_complete { row.reading } else { none }
 }
 
 fn main() {
@@ -328,9 +335,9 @@ What a poll records is proved, but how it calls your lookup is only tested:
 - If the lookup fails, the poll asks no more and fails too. It doesn't take that for missing data.
 
 The rules on lookups are proved for stand-ins in proved.stet and proofs/catch_up.stet, which between
-them can give any answer or fail. The proofs take your word that a reading is true, that your windows
-are numbered in time order, and that those up to `now` have really ended. They don't stop you from
-replacing a gate or a rollout with a new one, or with an older copy.
+them can give any answer or fail. The proofs take your word that a reading is true and complete,
+that your windows are numbered in time order, and that those up to `now` have really ended. They
+don't stop you from replacing a gate or a rollout with a new one, or with an older copy.
 
 ## What's checked in other ways
 - **By the compiler:** it refuses a program whose lookup changes something, or that writes to a

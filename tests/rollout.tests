@@ -419,3 +419,14 @@ test "so windows that start well and finish bad never count, whenever the polls 
     expect poll.verdict.gates[0].streak == 0
   }
 }
+
+test "a window that has no data until it's complete holds the release, and is then judged whole" {
+  var rollout = Rollout.new([errors], first: 1, step: 1, wait: 2), store = Store {}
+  store.put(errors, [1, 2], good)
+  expect printed(poll_store(edit rollout, 3, store).verdict)
+    == "hold / error_rate: closed, streak 2 of 3 (awaiting 3)"
+
+  store.put(errors, [3], bad)
+  expect printed(poll_store(edit rollout, 3, store).verdict)
+    == "hold / error_rate: closed, streak 0 of 3"
+}
