@@ -1,5 +1,6 @@
 #!/bin/sh
-# Runs README.md's examples from a program that has added the package, as a user would.
+# Releases and runs README.md's examples from a program that has added the package, as a user would.
+# Each is made to promise that it won't panic.
 set -eu
 
 package=$(pwd)
@@ -19,9 +20,10 @@ stet add "$package" ops/window_gate
 # Each example is followed by a block with what it prints.
 examples=$(grep -c '^```stet' "$package/README.md")
 for number in $(seq "$examples"); do
-  block "$((2 * number - 1))" > src/main.stet
+  { printf 'must not panic\n\n'; block "$((2 * number - 1))"; } > src/main.stet
   block "$((2 * number))" > expected.txt
-  stet run src/main.stet > printed.txt
+  stet release
+  out/main > printed.txt
   diff expected.txt printed.txt
 done
 
