@@ -29,6 +29,7 @@
 14. My rollout is ready exactly when every gate is clear, no windows are left, and no lookup has
     failed since its last successful poll.
 15. A failed poll holds my release, and changes nothing else.
+16. Using this package never stops me from releasing a program that promises not to panic.
 
 A gate's rules are about the readings that it's told of. A rollout doesn't ask about a final window,
 so its gates never hear of data that comes after that.

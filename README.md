@@ -344,6 +344,8 @@ don't stop you from replacing a gate or a rollout with a new one, or with an old
   gate's policy or streak, or reaches a rollout's gates. test/misuse.sh tests those refusals, and
   that reading is accepted.
 - **At run time:** the ranges of the numbers in your policies and readings, as you build them.
+- **By releasing programs:** one that says `must not panic` can use every call of the package.
+  test/no_panic.sh releases such a program, and test/readme.sh does that for each example above.
 - **Only by tests:** how a poll calls your lookup, the list of reports that it returns, the wording
   of a printed report or verdict, the examples above (test/readme.sh), and speed
   (test/long_streak.stet, test/any_order.stet, test/long_rollout.stet and test/catch_up.stet). The

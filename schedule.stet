@@ -17,8 +17,8 @@ internal type Schedule {
   // Polls take up the oldest windows first. The rest of those that have ended are left.
   internal readonly taken_count: Position,
 }
-  claim @taken_count <= @ended_count
-  claim @first + (@ended_count - 1) * @step <= Int.max_value()
+  // These aren't claims, because a caller's `must not panic` needs them for the guard in `window`.
+  where taken_count <= ended_count and first + (ended_count - 1) * step <= Int.max_value()
 
 internal fn Schedule.new(first: Int, step: Positive, wait: Wait) -> Schedule {
   claim result.first == first and result.step == step and result.wait == wait
@@ -75,7 +75,7 @@ internal fn Schedule.final_count(self) -> Position {
 
 // The number of a window that has ended.
 internal fn Schedule.window(self, position: Position) -> Int {
-  proved require position < @ended_count
+  require position < @ended_count
   claim @is_window(result) and @position_of(result) == position
 
   Int(@first + position * @step)
