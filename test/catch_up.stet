@@ -43,5 +43,9 @@ fn main() {
   catch_up(now: run, last_bad: run - 3, "ready\nerror_rate: clear, streak 3 of 3")
 
   // The streak grows with each poll, and nearly every positive Int is left.
-  catch_up(now: Int.max_value(), last_bad: 0, "hold\nerror_rate: clear, streak 300000 of 3")
+  catch_up(
+    now: Int.max_value(),
+    last_bad: 0,
+    "hold (windows are left)\nerror_rate: clear, streak 300000 of 3",
+  )
 }

@@ -203,8 +203,11 @@ test "a poll that fails asks no more, and leaves the gates and windows as they w
   expect poll_store(edit rollout, 3, store) fails StoreDown { window: 2 }
   expect questions_since(0)
     == [("error_rate", 1), ("error_rate", 2), ("error_rate", 3), ("uptime", 1), ("uptime", 2)]
-  expect printed(rollout.verdict())
-    == "hold / error_rate: closed, streak 0 of 3 / uptime: closed, streak 0 of 2"
+  expect "{rollout.verdict()}".lines() == [
+    "hold (the last poll failed)",
+    "error_rate: closed, streak 0 of 3",
+    "uptime: closed, streak 0 of 2",
+  ]
 
   poll = poll_asking(edit rollout, 1, store, [errors, uptime], [1])
   expect poll.reports[0].reason == :advanced(good)
@@ -328,7 +331,7 @@ test "a rollout holds while windows are left, since one of them may be a breach"
   store.put(errors, [1, 2, 3], good)
   store.put(errors, [4], bad)
   expect printed(limited_poll(edit rollout, 4, limit: 3, store).verdict)
-    == "hold / error_rate: clear, streak 3 of 3"
+    == "hold (windows are left) / error_rate: clear, streak 3 of 3"
   expect not rollout.verdict().is_ready
   expect printed(limited_poll(edit rollout, 4, limit: 3, store).verdict)
     == "hold / error_rate: closed, streak 0 of 3"
@@ -357,7 +360,8 @@ test "a ready rollout holds once a lookup fails, since that poll may have missed
   expect printed(poll_store(edit rollout, 3, store).verdict)
     == "ready / error_rate: clear, streak 3 of 3"
   expect poll_store(edit rollout, 5, store) fails StoreDown { window: 5 }
-  expect printed(rollout.verdict()) == "hold / error_rate: clear, streak 3 of 3"
+  expect printed(rollout.verdict())
+    == "hold (the last poll failed) / error_rate: clear, streak 3 of 3"
 
   store.down_at = none
   expect printed(poll_asking(edit rollout, 5, store, [errors], [2, 3, 4, 5]).verdict)
@@ -374,7 +378,7 @@ test "a refused limit neither starts that hold nor ends it, and a poll that succ
   store.down_at = ("error_rate", 2)
   expect poll_store(edit rollout, 9, store) fails StoreDown { window: 2 }
   held = rollout.verdict()
-  expect printed(held) == "hold / error_rate: clear, streak 3 of 3"
+  expect printed(held) == "hold (the last poll failed) / error_rate: clear, streak 3 of 3"
   expect limited_poll(edit rollout, 9, limit: 0, store) fails PollError.limit_below_one
   expect rollout.verdict() == held
 
@@ -429,4 +433,37 @@ test "a window that has no data until it's complete holds the release, and is th
   store.put(errors, [3], bad)
   expect printed(poll_store(edit rollout, 3, store).verdict)
     == "hold / error_rate: closed, streak 0 of 3"
+}
+
+test "a hold says whether the last poll failed, and whether windows are left" {
+  var rollout = Rollout.new([errors], first: 1, step: 1, wait: 2)
+  var store = Store { down_at: ("error_rate", 4) }
+  store.put(errors, [1, 2, 3, 4, 5], good)
+  expect printed(limited_poll(edit rollout, 5, limit: 3, store).verdict)
+    == "hold (windows are left) / error_rate: clear, streak 3 of 3"
+  expect limited_poll(edit rollout, 5, limit: 3, store) fails StoreDown { window: 4 }
+  expect printed(rollout.verdict())
+    == "hold (the last poll failed, windows are left) / error_rate: clear, streak 3 of 3"
+
+  store.down_at = none
+  expect printed(limited_asking(edit rollout, 5, limit: 1, store, [errors], [4]).verdict)
+    == "hold (windows are left) / error_rate: clear, streak 4 of 3"
+  expect printed(limited_asking(edit rollout, 5, limit: 1, store, [errors], [4, 5]).verdict)
+    == "ready / error_rate: clear, streak 5 of 3"
+}
+
+test "it says so even if a gate is closed" {
+  var rollout = Rollout.new([errors], first: 1, step: 1, wait: 2)
+  down = Store { down_at: ("error_rate", 1) }
+  expect poll_store(edit rollout, 5, down) fails StoreDown { window: 1 }
+  expect printed(rollout.verdict())
+    == "hold (the last poll failed) / error_rate: closed, streak 0 of 3"
+  expect printed(limited_poll(edit rollout, 5, limit: 2, Store {}).verdict)
+    == "hold (windows are left) / error_rate: closed, streak 0 of 3"
+}
+
+test "a rollout whose limit can't keep up says why it's held" {
+  var rollout = Rollout.new([errors], first: 1, step: 1, wait: 2)
+  for number in 1..=30 { _ = rollout.poll_with_limit(2 * number, 1, (_, _) => good) }
+  expect printed(rollout.verdict()) == "hold (windows are left) / error_rate: clear, streak 30 of 3"
 }
