@@ -85,6 +85,14 @@ fn Model.verdict(self) -> Verdict {
   Verdict { is_ready: are_clear and @left().is_empty() and @failures_since_success == 0, gates }
 }
 
+fn Model.first_line(self) -> Text {
+  var reasons = List<Text>()
+  if @failures_since_success > 0 { reasons.push("the last poll failed") }
+  if not @left().is_empty() { reasons.push("windows are left") }
+  if not reasons.is_empty() { return "hold ({reasons.join(", ")})" }
+  if @verdict().is_ready { "ready" } else { "hold" }
+}
+
 type Pair { rollout: Rollout, model: Model }
 
 fn Pair.new(policies: [Policy], first: Int, step: Int, wait: Int) -> Pair {
@@ -94,38 +102,50 @@ fn Pair.new(policies: [Policy], first: Int, step: Int, wait: Int) -> Pair {
   }
 }
 
+fn Pair.expect_same_verdict(self) {
+  verdict = @rollout.verdict()
+  expect verdict == @model.verdict()
+
+  // A hold always shows a reason, in its first line or in a gate that isn't clear.
+  lines = "{verdict}".lines()
+  expect lines[0] == @model.first_line()
+  expect lines[0] != "hold" or lines[1..].any(line => not line.contains(": clear,"))
+}
+
 fn Pair.poll(edit self, now: Int, store: Store) {
   (model, questions) = @model.polled(now, none, store) catch _ {
     @model.failures_since_success += 1
     expect @rollout.poll(now, (metric, window) => reading_for(store.look_up(metric, window))) fails
-    expect @rollout.verdict() == @model.verdict()
+    @expect_same_verdict()
     return
   }
 
   @model = model
   poll = @rollout.poll(now, (metric, window) => reading_for(store.look_up(metric, window)))
   expect poll.reports.map(report => (report.policy, report.window)) == questions
-  expect poll.verdict == @model.verdict() and poll.verdict == @rollout.verdict()
+  expect poll.verdict == @rollout.verdict()
+  @expect_same_verdict()
 }
 
 fn Pair.poll_with_limit(edit self, now: Int, limit: Int?, store: Store) {
   if limit is some(most) and most < 1 {
     expect limited_poll(edit @rollout, now, limit, store) fails PollError.limit_below_one
-    expect @rollout.verdict() == @model.verdict()
+    @expect_same_verdict()
     return
   }
 
   (model, questions) = @model.polled(now, limit, store) catch _ {
     @model.failures_since_success += 1
     expect limited_poll(edit @rollout, now, limit, store) fails StoreDown {}
-    expect @rollout.verdict() == @model.verdict()
+    @expect_same_verdict()
     return
   }
 
   @model = model
   poll = limited_poll(edit @rollout, now, limit, store)
   expect poll.reports.map(report => (report.policy, report.window)) == questions
-  expect poll.verdict == @model.verdict() and poll.verdict == @rollout.verdict()
+  expect poll.verdict == @rollout.verdict()
+  @expect_same_verdict()
   expect poll.has_windows_left == not @model.left().is_empty()
 }
 
