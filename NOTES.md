@@ -1,11 +1,7 @@
 # Notes
 
 ## Open questions
-- May a rollout be ready while a limit has left some windows? The ticket on limits has such a poll
-  give "the verdict as usual". With windows 1 to 3 good and 4 bad, a poll at 4 with limit 3 would then
-  say ready, and promote a release whose breach is already in the store. That breaks rule 10, which
-  the ticket doesn't name, so the rule wins: the verdict is hold until no windows are left. Each
-  gate's standing is as usual, so a hold can show every gate as clear.
+None.
 
 ## Rules that must always hold
 1. My gate is open exactly when its streak has reached the required run.
@@ -72,7 +68,7 @@ so its gates never hear of data that comes after that.
 - A gate that isn't open is closed. An open one is clear if its streak includes the required run
   with no awaited window between its first and last, and otherwise it's waiting.
 - A later breach can put a ready rollout back on hold, and so can a later poll that fails or leaves
-  windows.
+  windows. Each gate's standing is as usual then, so a hold can show every gate as clear.
 - A poll that asks little is quick and needs little memory, however long the rollout has run and
   however many windows are left. Dropping a streak's windows at a breach takes time once for each of
   them.

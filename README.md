@@ -130,8 +130,13 @@ A window is *final* once a poll has asked about it with at least `wait` later wi
 than that gate's latest breach.
 
 A Verdict has `is_ready`, which is true exactly when every gate is clear, no limit has left any
-windows, and no lookup has failed since the last successful poll. It also has `gates`, with a
-GateVerdict for each policy in order. That has `policy`, `standing`, `streak` and `awaited`.
+windows, and no lookup has failed since the last successful poll. `has_windows_left` and
+`last_poll_failed` say if one of those holds it. Then its first line says so too, whatever the gates'
+standings: `hold (the last poll failed)`, `hold (windows are left)` or
+`hold (the last poll failed, windows are left)`.
+
+It also has `gates`, with a GateVerdict for each policy in order. That has `policy`, `standing`,
+`streak` and `awaited`.
 
 | Standing | The gate |
 |-|-|
@@ -263,9 +268,9 @@ fn main() {
 }
 ```
 ```
-Asked about [1, 2, 3]: hold
+Asked about [1, 2, 3]: hold (windows are left)
 error_rate: clear, streak 3 of 3
-Asked about [4, 5, 6]: hold
+Asked about [4, 5, 6]: hold (windows are left)
 error_rate: closed, streak 2 of 3
 Asked about [6, 7]: ready
 error_rate: clear, streak 3 of 3
@@ -314,9 +319,9 @@ For any rollout, after any polls:
   had its whole wait.
 - It's ready only if every ended window has been asked about, for every policy. Only a poll that
   succeeds ends windows.
-- A verdict's fields give each gate's true standing, streak and awaited windows, and it's ready
-  exactly when every gate is clear, no windows are left, and no poll has failed with its lookup's
-  failure since the last one that succeeded.
+- A verdict's fields give each gate's true standing, streak and awaited windows, whether windows are
+  left, and whether a poll has failed since the last one that succeeded, not counting a refused
+  limit. It's ready exactly when every gate is clear and neither of those is so.
 - A poll takes up the oldest new windows, and never more than its limit. It leaves some only if it
   has used its whole limit, and `has_windows_left` says whether it did.
 - A poll that succeeds records the lookup's answer for each window that has been taken up and wasn't

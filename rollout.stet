@@ -24,7 +24,13 @@ pub data GateVerdict { policy: Policy, standing: Standing, streak: Int, awaited:
 
 // It's ready when every gate is clear, no windows are left and the last poll didn't fail. The gates
 // are in the order of their policies.
-pub data Verdict { is_ready: Bool, gates: List<GateVerdict> }
+pub data Verdict {
+  is_ready: Bool,
+  // A lookup has failed since the last poll that succeeded. A refused limit doesn't count.
+  last_poll_failed: Bool,
+  has_windows_left: Bool,
+  gates: List<GateVerdict>,
+}
 
 // A report for each question that a poll asked, in order, and the verdict after the last.
 pub data Poll { reports: List<Report>, verdict: Verdict }
@@ -308,8 +314,9 @@ pub fn Rollout.verdict(self) -> Verdict {
 
   // There could be a breach in any window that's left, or that a failed poll was to ask about.
   are_clear = gates.all(gate => gate.standing is :clear)
-  is_ready = are_clear and not @schedule.has_windows_left() and not @last_poll_failed
-  Verdict { is_ready, gates }
+  has_windows_left = @schedule.has_windows_left()
+  is_ready = are_clear and not has_windows_left and not @last_poll_failed
+  Verdict { is_ready, last_poll_failed: @last_poll_failed, has_windows_left, gates }
 }
 
 fn judge(gate: Gate, pending: [Int]) -> GateVerdict {
@@ -375,13 +382,21 @@ fn has_unbroken_run(gate: Gate, pending: [Int]) -> Bool {
   before_gap >= gate.policy.required_run
 }
 
-// "ready" or "hold", and then a line for each gate.
+// "ready" or "hold", with any reason that the gates don't show, and then a line for each gate.
 pub Verdict is Shown {
   fn text(self) -> Text {
-    var text: Text = if @is_ready { "ready" } else { "hold" }
+    var text: Text = first_line(@is_ready, @last_poll_failed, @has_windows_left)
     for gate in @gates { text.add("\n{gate}") }
     text
   }
+}
+
+table first_line(is_ready: Bool, last_poll_failed: Bool, has_windows_left: Bool) -> Str {
+  _     | true  | true  => "hold (the last poll failed, windows are left)"
+  _     | true  | false => "hold (the last poll failed)"
+  _     | false | true  => "hold (windows are left)"
+  false | false | false => "hold"
+  true  | false | false => "ready"
 }
 
 // One line, such as "error_rate: waiting, streak 3 of 3 (awaiting 3, 5)".
@@ -503,6 +518,8 @@ spec fn is_true_verdict(verdict: Verdict, rollout: Rollout) -> Bool {
   are_clear = every gate in verdict.gates { gate.standing is :clear }
   is_held = rollout.last_poll_failed or rollout.schedule.has_windows_left()
   verdict.is_ready == (are_clear and not is_held)
+    and verdict.last_poll_failed == rollout.last_poll_failed
+    and verdict.has_windows_left == rollout.schedule.has_windows_left()
     and verdict.gates.size == rollout.tracks.size
     and every at, gate in verdict.gates { is_true_of(gate, rollout.tracks[at], rollout.schedule) }
 }

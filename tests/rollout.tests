@@ -174,6 +174,8 @@ test "a rollout is ready only when every gate is clear" {
     == "hold\nerror_rate: clear, streak 4 of 3\nuptime: closed, streak 0 of 2 (awaiting 3, 4)"
   expect first.verdict == Verdict {
     is_ready: false,
+    last_poll_failed: false,
+    has_windows_left: false,
     gates: [
       GateVerdict { policy: errors, standing: :clear, streak: 4, awaited: [] },
       GateVerdict { policy: uptime, standing: :closed, streak: 0, awaited: [3, 4] },

@@ -82,7 +82,12 @@ fn ModelGate.verdict(self, taken: [Int]) -> GateVerdict {
 fn Model.verdict(self) -> Verdict {
   gates = @gates.map(gate => gate.verdict(@taken))
   are_clear = gates.all(gate => gate.standing == :clear)
-  Verdict { is_ready: are_clear and @left().is_empty() and @failures_since_success == 0, gates }
+  Verdict {
+    is_ready: are_clear and @left().is_empty() and @failures_since_success == 0,
+    last_poll_failed: @failures_since_success > 0,
+    has_windows_left: not @left().is_empty(),
+    gates,
+  }
 }
 
 fn Model.first_line(self) -> Text {
