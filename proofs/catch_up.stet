@@ -32,7 +32,6 @@ pub fn catch_up_both_ways(
 
     invariant follows(start.schedule, limited.schedule)
     invariant limited.schedule.ended_count == whole.schedule.ended_count
-    invariant is_true_verdict(last.verdict, limited) and not limited.last_poll_failed
     invariant last.has_windows_left == limited.schedule.has_windows_left()
 
     spec before = limited
@@ -233,9 +232,6 @@ proof fn same_answers_same_verdict(
 
   pigeonhole(a.gate.streak_windows(), window => window, b.gate.streak_windows())
   pigeonhole(b.gate.streak_windows(), window => window, a.gate.streak_windows())
-  prove every window: Int {
-    is_awaited(a, schedule, window) == is_awaited(b, schedule, window)
-  }
 
   same_members_sorted(of_a.awaited, of_b.awaited, (x, y) => x < y)
   prove every first: Int {
