@@ -63,8 +63,8 @@ A Report has `policy`, `window`, `is_open`, `streak` and `reason`, and prints as
 - **Number your windows in time order,** by any Ints. If you go by a clock, number each by its end
   time. Evaluate a window once it has ended. Don't let windows overlap, or one lucky stretch will
   count several times.
-- **Answer "no data" until a window is complete.** A reading with enough samples counts at once, even
-  if it's only part of its window.
+- **Answer "no data" until a window is complete.** A reading with enough samples counts at once,
+  even if it's only part of its window.
 - **To pick up late data, evaluate the window again.** The gate knows only what it's been told, so a
   window that you skip is one without data. Order and repeats don't matter: each window counts once,
   at its place in time. So a late breach leaves the good windows that came after it in the streak,
@@ -130,9 +130,9 @@ A window is *final* once a poll has asked about it with at least `wait` later wi
 than that gate's latest breach.
 
 A Verdict has `is_ready`, which is true exactly when every gate is clear, no limit has left any
-windows, and no lookup has failed since the last successful poll. `has_windows_left` and
-`last_poll_failed` say if one of those holds it. Then its first line says so too, whatever the gates'
-standings: `hold (the last poll failed)`, `hold (windows are left)` or
+windows, and no lookup has failed since the last successful poll. If `last_poll_failed` or
+`has_windows_left` is true, its first line says why it's held, whatever the gates' standings:
+`hold (the last poll failed)`, `hold (windows are left)` or
 `hold (the last poll failed, windows are left)`.
 
 It also has `gates`, with a GateVerdict for each policy in order. That has `policy`, `standing`,
@@ -164,7 +164,8 @@ It also has `gates`, with a GateVerdict for each policy in order. That has `poli
 ends every window up to its number. With an earlier number, a window would count while it's still
 running.
 
-Here windows of 60 seconds begin at second 0, so they're numbered 60, 120, 180 and so on.
+Here windows of 60 seconds begin at second 0, so they're numbered 60, 120, 180 and so on. The wait
+is 0 only because this store has all of a window as soon as it ends.
 
 ```stet
 import ops/window_gate { Policy, Reading, Rollout }
@@ -202,8 +203,8 @@ error_rate: clear, streak 3 of 3
 ## A window that's partly in
 **Have your lookup answer "no data" until the window is complete.** The package can't tell part of a
 window from all of it, so a reading with enough samples counts at once, and can release. No wait
-prevents that. A window with no data is asked about again, so make the wait long enough for it to be
-completed.
+prevents that. A window with no data is asked about again only until it's final, so make the wait
+long enough for it to be completed.
 
 Here window 3 looks good from the first 100 of its 500 samples, and is bad once they're all in.
 
