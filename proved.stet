@@ -137,9 +137,11 @@ pub fn limited_poll_or_fail(
   spec is_refused = limit is some(most) and most < 1
 
   claim (fails PollError.limit_below_one) == is_refused
-  claim if fails LookupFailed { code } { code == failure.code }
   claim if is_refused { identical(rollout, old rollout) }
-  claim if fails and not is_refused { is_only_held(old rollout, rollout) }
+  claim if fails LookupFailed { code } {
+    is_only_held(old rollout, rollout) and code == failure.code
+  }
+
   claim if outages.size == 0 and not is_refused { succeeds }
 
   rollout.poll_with_limit(now, limit, (metric, window) => {
