@@ -207,3 +207,11 @@ test "a report is one line, even if its metric's name isn't" {
     == "sum(errors)\u{fffd}/ sum(requests), window 1: closed, streak 0 of 3 (no data)"
   expect report.policy.metric.contains(line_break)
 }
+
+test "infinity meets a limit of infinity, and NaN doesn't" {
+  var gate = Gate.new(Policy { ..errors, threshold: :at_most(F64.infinity()) })
+  expect "{gate.record(1, Reading { value: F64.infinity(), samples: 500 })}"
+    == "error_rate, window 1: closed, streak 1 of 3 (Infinity is at most Infinity)"
+  expect "{gate.record(2, Reading { value: nan, samples: 500 })}"
+    == "error_rate, window 2: closed, streak 0 of 3 (NaN isn't at most Infinity)"
+}

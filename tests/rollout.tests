@@ -469,3 +469,61 @@ test "a rollout whose limit can't keep up says why it's held" {
   for number in 1..=30 { _ = rollout.poll_with_limit(2 * number, 1, (_, _) => good) }
   expect printed(rollout.verdict()) == "hold (windows are left) / error_rate: clear, streak 30 of 3"
 }
+
+test "after a restart, a rollout that held can be ready, if the store has lost a breach" {
+  var rollout = Rollout.new([errors], first: 1, step: 1, wait: 2), store = Store {}
+  store.put(errors, [1, 2, 3], good)
+  store.put(errors, [4], bad)
+  held = poll_store(edit rollout, 4, store).verdict
+  expect printed(held) == "hold / error_rate: closed, streak 0 of 3"
+
+  store.rows.swap_remove((errors.metric, 4))
+  expect poll_asking(edit rollout, 4, store, [errors], [3, 4]).verdict == held
+
+  var restarted = Rollout.new([errors], first: 1, step: 1, wait: 2)
+  expect printed(poll_store(edit restarted, 4, store).verdict)
+    == "ready / error_rate: clear, streak 3 of 3 (awaiting 4)"
+}
+
+test "one `now` that's too high gives up windows that haven't happened, and misses their breaches" {
+  var rollout = Rollout.new([errors], first: 1, step: 1, wait: 2), store = Store {}
+  store.put(errors, [1, 2, 3], good)
+  ready = poll_store(edit rollout, 1000, store).verdict
+  expect printed(ready) == "ready / error_rate: clear, streak 3 of 3 (awaiting 999, 1000)"
+
+  store.put(errors, [4, 5, 6, 7, 8, 9, 10], bad)
+  expect poll_asking(edit rollout, 10, store, [errors], [999, 1000]).verdict == ready
+}
+
+test "with the largest wait, each limited poll asks again about every earlier window" {
+  var rollout = Rollout.new([errors], first: 1, step: 1, wait: largest), store = Store {}
+  store.put(errors, [1, 2, 3, 4], good)
+  _ = limited_asking(edit rollout, 4, limit: 1, store, [errors], [1])
+  _ = limited_asking(edit rollout, 4, limit: 1, store, [errors], [1, 2])
+  expect printed(limited_asking(edit rollout, 4, limit: 1, store, [errors], [1, 2, 3]).verdict)
+    == "hold (windows are left) / error_rate: clear, streak 3 of 3"
+  expect printed(limited_asking(edit rollout, 4, limit: 1, store, [errors], [1, 2, 3, 4]).verdict)
+    == "ready / error_rate: clear, streak 4 of 3"
+}
+
+test "a gap before the run doesn't hold a rollout, even if it turns out to be a breach" {
+  var rollout = Rollout.new([errors], first: 1, step: 1, wait: 5), store = Store {}
+  store.put(errors, [2, 3, 4], good)
+  expect printed(poll_store(edit rollout, 4, store).verdict)
+    == "ready / error_rate: clear, streak 3 of 3 (awaiting 1)"
+
+  store.put(errors, [1], bad)
+  poll = poll_asking(edit rollout, 4, store, [errors], [1, 2, 3, 4])
+  expect poll.reports[0].reason == :broke_threshold(bad)
+  expect printed(poll.verdict) == "ready / error_rate: clear, streak 3 of 3"
+}
+
+test "infinity can make a rollout ready, and NaN puts it on hold" {
+  var rollout = Rollout.new([uptime], first: 1, step: 1, wait: 2), store = Store {}
+  store.put(uptime, [1, 2], Reading { value: F64.infinity(), samples: 60 })
+  store.put(uptime, [3], Reading { value: 0.0 / 0.0, samples: 60 })
+  expect printed(poll_store(edit rollout, 2, store).verdict)
+    == "ready / uptime: clear, streak 2 of 2"
+  expect printed(poll_store(edit rollout, 3, store).verdict)
+    == "hold / uptime: closed, streak 0 of 2"
+}
