@@ -1,10 +1,6 @@
 #!/bin/sh
 # Checks that no call of the package stops a program that says `must not panic` from being released.
 set -eu
-
-package=$(pwd)
-folder=$(mktemp -d)
-trap 'rm -r "$folder"' EXIT
 status=0
 
 # The package's own `must not panic` accepts a guard that takes a claim to prove, but a caller's may
@@ -17,10 +13,7 @@ fi
 
 # A generic call is checked again for each lookup, so this program makes every call and prints every
 # answer, with lookups of several kinds and numbers that the compiler can't know.
-cd "$folder"
-mkdir src
-cp "$package/package.stet" .
-stet add "$package" ops/window_gate
+. test/support/new_program.sh
 
 cat > src/main.stet <<'END'
 must not panic
