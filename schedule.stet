@@ -1,5 +1,5 @@
 // Which of a rollout's windows have ended, which of those polls have taken up, and which are final.
-import ./window_gate { Positive }
+import ./policy { Positive }
 
 internal type Wait = Int where it >= 0
 

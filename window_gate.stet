@@ -5,8 +5,19 @@ pub module
 must be proved
 must not panic
 
-import printf
+import ./policy as policies
+import ./report as reports
 import ./rollout
+
+pub type Policy = policies.Policy
+pub type Threshold = policies.Threshold
+pub type Reading = policies.Reading
+pub type Positive = policies.Positive
+pub type SampleCount = policies.SampleCount
+pub type Limit = policies.Limit
+
+pub type Report = reports.Report
+pub type Reason = reports.Reason
 
 pub type Rollout = rollout.Rollout
 pub type RolloutError = rollout.RolloutError
@@ -16,42 +27,6 @@ pub type PollError = rollout.PollError
 pub type Verdict = rollout.Verdict
 pub type GateVerdict = rollout.GateVerdict
 pub type Standing = rollout.Standing
-
-// A required run of 0 would open a gate without evidence, and a minimum of 0 samples would let an
-// empty window count.
-pub type Positive = Int where it >= 1
-
-pub type SampleCount = Int where it >= 0
-
-// No value could meet a limit of NaN, so its gate would never open.
-pub type Limit = F64 where not it.is_nan()
-
-// A value that equals the limit meets the threshold, and NaN never does.
-pub type Threshold = at_most(Limit) | at_least(Limit)
-
-pub data Policy {
-  metric: Text,
-  threshold: Threshold,
-  min_samples: Positive,
-  required_run: Positive,
-}
-
-// What a metric showed in one window.
-pub data Reading { value: F64, samples: SampleCount }
-
-// Why a window did what it did to the streak.
-pub type Reason =
-  | no_data
-  | too_few_samples(Reading)
-  | advanced(Reading)
-  // The window is good, but it was in the streak already.
-  | already_counted(Reading)
-  // The window is good, but it or a later one has broken the threshold.
-  | superseded(Reading)
-  | broke_threshold(Reading)
-
-// Where a gate stands once it has been told of a window.
-pub data Report { policy: Policy, window: Int, is_open: Bool, streak: Int, reason: Reason }
 
 data Evidence { window: Int, reading: Reading }
 
@@ -243,46 +218,6 @@ internal fn Gate.is_after_last_breach(self, window: Int) -> Bool {
   window > breach
 }
 
-fn Threshold.is_met_by(self, value: F64) -> Bool {
-  match self {
-    :at_most(limit) => value <= limit
-    :at_least(limit) => value >= limit
-  }
-}
-
-fn Policy.has_enough_samples(self, reading: Reading) -> Bool { reading.samples >= @min_samples }
-
-pub Threshold is Shown {
-  fn text(self) -> Text {
-    match self {
-      :at_most(limit) => "at most {limit}"
-      :at_least(limit) => "at least {limit}"
-    }
-  }
-}
-
-// One line, such as "error_rate, window 7: closed, streak 2 of 3 (no data)".
-pub Report is Shown {
-  fn text(self) -> Text {
-    metric = printf.replace_control_chars(@policy.metric)
-    state = if @is_open { "open" } else { "closed" }
-    progress = "streak {@streak} of {@policy.required_run}"
-    "{metric}, window {@window}: {state}, {progress} ({explain(@reason, @policy)})"
-  }
-}
-
-fn explain(reason: Reason, policy: Policy) -> Text {
-  threshold = policy.threshold
-  match reason {
-    :no_data => "no data"
-    :too_few_samples(reading) => "only {reading.samples} of {policy.min_samples} samples"
-    :advanced(reading) => "{reading.value} is {threshold}"
-    :already_counted(reading) => "{reading.value} is {threshold}, and was already counted"
-    :superseded(reading) => "{reading.value} is {threshold}, but this or a later window wasn't"
-    :broke_threshold(reading) => "{reading.value} isn't {threshold}"
-  }
-}
-
 // The claims are written in terms of these definitions. They repeat the code's tests on purpose, so
 // that a slip in one doesn't change the other.
 
@@ -302,18 +237,13 @@ pub spec fn is_after(window: Int, breach: Int?) -> Bool {
 }
 
 pub spec fn is_sampled(policy: Policy, reading: Reading?) -> Bool {
-  reading is some(found) and policy.min_samples <= found.samples
+  policies.is_sampled(policy, reading)
 }
 
-pub spec fn is_good(policy: Policy, reading: Reading?) -> Bool {
-  is_sampled(policy, reading) and reading is some(found) and match policy.threshold {
-    :at_most(limit) => limit >= found.value
-    :at_least(limit) => limit <= found.value
-  }
-}
+pub spec fn is_good(policy: Policy, reading: Reading?) -> Bool { policies.is_good(policy, reading) }
 
 pub spec fn is_breach(policy: Policy, reading: Reading?) -> Bool {
-  is_sampled(policy, reading) and not is_good(policy, reading)
+  policies.is_breach(policy, reading)
 }
 
 // All that one window's reading does to a gate.
