@@ -2,10 +2,10 @@
 part proofs/rollout, proofs/catch_up
 
 import printf
+import ./gate { Gate, is_after }
 import ./policy { Policy, Positive, Reading, is_breach, is_good, is_sampled }
 import ./report { Report }
 import ./schedule { Schedule, Wait, is_rising }
-import ./window_gate { Gate, is_after }
 
 // Why a rollout couldn't be made.
 pub type RolloutError = no_policies | step_below_one | negative_wait
