@@ -1,36 +1,12 @@
 // Judges a release by several gates, and asks again about windows whose data may be late.
 part proofs/rollout, proofs/catch_up
 
-import printf
 import ./gate { Gate, is_after }
 import ./policy { Policy, Positive, Reading, is_breach, is_good, is_sampled }
+import ./refusal { PollError, RolloutError }
 import ./report { Report }
 import ./schedule { Schedule, Wait, is_rising }
-
-// Why a rollout couldn't be made.
-pub type RolloutError = no_policies | step_below_one | negative_wait
-
-// Why a poll was refused. These aren't RolloutErrors, so a match on those needs no arm for them.
-pub type PollError = limit_below_one
-
-pub type Standing =
-  | closed
-  // The gate is open, but only across a window whose data may still come.
-  | waiting
-  | clear
-
-// `awaited` is the windows since the latest breach whose data may still come, oldest first.
-pub data GateVerdict { policy: Policy, standing: Standing, streak: Int, awaited: List<Int> }
-
-// It's ready when every gate is clear, no windows are left and the last poll didn't fail. The gates
-// are in the order of their policies.
-pub data Verdict {
-  is_ready: Bool,
-  // A lookup has failed since the last poll that succeeded. A refused limit doesn't count.
-  last_poll_failed: Bool,
-  has_windows_left: Bool,
-  gates: List<GateVerdict>,
-}
+import ./verdict { GateVerdict, Standing, Verdict }
 
 // A report for each question that a poll asked, in order, and the verdict after the last.
 pub data Poll { reports: List<Report>, verdict: Verdict }
@@ -380,52 +356,6 @@ fn has_unbroken_run(gate: Gate, pending: [Int]) -> Bool {
   }
 
   before_gap >= gate.policy.required_run
-}
-
-// "ready" or "hold", with any reason that the gates don't show, and then a line for each gate.
-pub Verdict is Shown {
-  fn text(self) -> Text {
-    var text: Text = first_line(@is_ready, @last_poll_failed, @has_windows_left)
-    for gate in @gates { text.add("\n{gate}") }
-    text
-  }
-}
-
-table first_line(is_ready: Bool, last_poll_failed: Bool, has_windows_left: Bool) -> Str {
-  _     | true  | true  => "hold (the last poll failed, windows are left)"
-  _     | true  | false => "hold (the last poll failed)"
-  _     | false | true  => "hold (windows are left)"
-  false | false | false => "hold"
-  true  | false | false => "ready"
-}
-
-// One line, such as "error_rate: waiting, streak 3 of 3 (awaiting 3, 5)".
-pub GateVerdict is Shown {
-  fn text(self) -> Text {
-    metric = printf.replace_control_chars(@policy.metric)
-    line = "{metric}: {@standing.name}, streak {@streak} of {@policy.required_run}"
-    if @awaited.is_empty() { return line }
-    windows = @awaited.map(window => "{window}").join(", ")
-    "{line} (awaiting {windows})"
-  }
-}
-
-pub RolloutError is Shown {
-  fn text(self) -> LogLine {
-    match self {
-      :no_policies => "a rollout needs at least one policy"
-      :step_below_one => "a rollout's step must be at least 1"
-      :negative_wait => "a rollout's wait must be at least 0"
-    }
-  }
-}
-
-pub PollError is Shown {
-  fn text(self) -> LogLine {
-    match self {
-      :limit_below_one => "a poll's limit must be at least 1"
-    }
-  }
 }
 
 // The claims are written in terms of these definitions.

@@ -10,20 +10,22 @@ must not panic
 
 import ./gate as gates
 import ./policy as policies
+import ./refusal as refusals
 import ./report as reports
 import ./rollout as rollouts
+import ./verdict as verdicts
 
 // Start here. A rollout judges a release by polling a gate for each policy.
 pub type Rollout = rollouts.Rollout
 pub type Poll = rollouts.Poll
 pub type LimitedPoll = rollouts.LimitedPoll
-pub type RolloutError = rollouts.RolloutError
-pub type PollError = rollouts.PollError
+pub type RolloutError = refusals.RolloutError
+pub type PollError = refusals.PollError
 
 // A verdict says whether the release is ready, and where each gate stands.
-pub type Verdict = rollouts.Verdict
-pub type GateVerdict = rollouts.GateVerdict
-pub type Standing = rollouts.Standing
+pub type Verdict = verdicts.Verdict
+pub type GateVerdict = verdicts.GateVerdict
+pub type Standing = verdicts.Standing
 
 // A gate keeps one policy's streak, and reports on each window that it's told of.
 pub type Gate = gates.Gate
