@@ -2,11 +2,12 @@
 part proofs/rollout, proofs/catch_up
 
 import ./gate { Gate, is_after }
+import ./judge { counted_within, covers_newest, is_true_standing, judge }
 import ./policy { Policy, Positive, Reading, is_breach, is_good, is_sampled }
 import ./refusal { PollError, RolloutError }
 import ./report { Report }
 import ./schedule { Schedule, Wait, is_rising }
-import ./verdict { GateVerdict, Standing, Verdict }
+import ./verdict { GateVerdict, Verdict }
 
 // A report for each question that a poll asked, in order, and the verdict after the last.
 pub data Poll { reports: List<Report>, verdict: Verdict }
@@ -295,69 +296,6 @@ pub fn Rollout.verdict(self) -> Verdict {
   Verdict { is_ready, last_poll_failed: @last_poll_failed, has_windows_left, gates }
 }
 
-fn judge(gate: Gate, pending: [Int]) -> GateVerdict {
-  proved require is_rising(pending) and covers_newest(pending, gate)
-  claim is_true_standing(result, gate)
-  claim is_rising(result.awaited)
-  claim every window: Int {
-    result.awaited.has(window) == (pending.has(window) and lacks(gate, window))
-  }
-
-  standing: Standing = if not gate.is_open() {
-    :closed
-  } else if has_unbroken_run(gate, pending) {
-    :clear
-  } else {
-    :waiting
-  }
-
-  awaited = pending.filter(window => awaits(gate, window))
-  GateVerdict { policy: gate.policy, standing, streak: gate.streak(), awaited }
-}
-
-// Whether a pending window is awaited. One that's later than the latest breach would have been
-// counted if it had ever had enough samples.
-fn awaits(gate: Gate, window: Int) -> Bool {
-  gate.is_after_last_breach(window) and not gate.has_counted(window)
-}
-
-// Whether the streak includes the required run with no awaited window inside it. This walks back
-// through only the pending windows, since the rest of the streak is older than any that's awaited.
-fn has_unbroken_run(gate: Gate, pending: [Int]) -> Bool {
-  proved require is_rising(pending) and covers_newest(pending, gate)
-  claim result == any first: Int {
-    any last: Int { is_whole_run(gate, pending, first, last) }
-  }
-
-  // `before_gap` counts the streak up to `top`, which is just below the last gap that was passed,
-  // and `run` counts the part of that which has been walked.
-  var before_gap = gate.streak(), run = 0
-  spec var top = Int.max_value()
-  for at, window in reverse pending {
-    invariant run >= 0 and run <= pending.size - at
-    invariant before_gap == counted_within(gate, Int.min_value(), top)
-    invariant run == if at == pending.size { 0 } else { counted_within(gate, pending[at], top) }
-    invariant every other in pending[..at] { other <= top }
-    invariant every other in pending[at..] { other > top or not lacks(gate, other) }
-    invariant every first: Int {
-      every last: Int {
-        if last > top { not is_whole_run(gate, pending, first, last) }
-      }
-    }
-
-    if gate.has_counted(window) {
-      run += 1
-    } else if awaits(gate, window) {
-      if run >= gate.policy.required_run { return true }
-      before_gap -= run
-      run = 0
-      spec top = window - 1
-    }
-  }
-
-  before_gap >= gate.policy.required_run
-}
-
 // The claims are written in terms of these definitions.
 
 spec fn was_asked(answers: [Answer], window: Int) -> Bool {
@@ -414,28 +352,6 @@ spec fn is_awaited(track: Track, schedule: Schedule, window: Int) -> Bool {
   }
 }
 
-spec fn counted_within(gate: Gate, first: Int, last: Int) -> Int {
-  gate.streak_windows().count(window => first <= window <= last)
-}
-
-spec fn is_true_standing(verdict: GateVerdict, gate: Gate) -> Bool {
-  required = gate.policy.required_run
-  has_run = any first: Int {
-    any last: Int {
-      counted_within(gate, first, last) >= required
-        and every window in verdict.awaited { window < first or last < window }
-    }
-  }
-
-  identical(verdict.policy, gate.policy)
-    and verdict.streak == gate.streak_windows().size
-    and match verdict.standing {
-      :closed => verdict.streak < required
-      :waiting => verdict.streak >= required and not has_run
-      :clear => verdict.streak >= required and has_run
-    }
-}
-
 spec fn is_true_of(verdict: GateVerdict, track: Track, schedule: Schedule) -> Bool {
   opaque
 
@@ -466,20 +382,4 @@ spec fn has_settled_run(track: Track, schedule: Schedule) -> Bool {
         }
     }
   }
-}
-
-spec fn lacks(gate: Gate, window: Int) -> Bool {
-  is_after(window, gate.last_breach) and not gate.streak_windows().has(window)
-}
-
-// Each window of the streak is one of these, or older than them all.
-spec fn covers_newest(pending: [Int], gate: Gate) -> Bool {
-  every window in gate.streak_windows() {
-    pending.has(window) or every other in pending { window < other }
-  }
-}
-
-spec fn is_whole_run(gate: Gate, pending: [Int], first: Int, last: Int) -> Bool {
-  counted_within(gate, first, last) >= gate.policy.required_run
-    and every window in pending { window < first or last < window or not lacks(gate, window) }
 }

@@ -1,0 +1,40 @@
+// The definitions that the claims on judging a gate are written in.
+part of judge
+
+internal spec fn counted_within(gate: Gate, first: Int, last: Int) -> Int {
+  gate.streak_windows().count(window => first <= window <= last)
+}
+
+internal spec fn is_true_standing(verdict: GateVerdict, gate: Gate) -> Bool {
+  required = gate.policy.required_run
+  has_run = any first: Int {
+    any last: Int {
+      counted_within(gate, first, last) >= required
+        and every window in verdict.awaited { window < first or last < window }
+    }
+  }
+
+  identical(verdict.policy, gate.policy)
+    and verdict.streak == gate.streak_windows().size
+    and match verdict.standing {
+      :closed => verdict.streak < required
+      :waiting => verdict.streak >= required and not has_run
+      :clear => verdict.streak >= required and has_run
+    }
+}
+
+spec fn lacks(gate: Gate, window: Int) -> Bool {
+  is_after(window, gate.last_breach) and not gate.streak_windows().has(window)
+}
+
+// Each window of the streak is one of these, or older than them all.
+internal spec fn covers_newest(pending: [Int], gate: Gate) -> Bool {
+  every window in gate.streak_windows() {
+    pending.has(window) or every other in pending { window < other }
+  }
+}
+
+spec fn is_whole_run(gate: Gate, pending: [Int], first: Int, last: Int) -> Bool {
+  counted_within(gate, first, last) >= gate.policy.required_run
+    and every window in pending { window < first or last < window or not lacks(gate, window) }
+}
