@@ -1,12 +1,13 @@
 // Judges a release by several gates, and asks again about windows whose data may be late.
-part proofs/rollout, proofs/catch_up
+part specs/rollout, proofs/rollout, proofs/catch_up
 
-import ./gate { Gate, is_after }
+import ./gate { Gate }
 import ./judge { counted_within, covers_newest, is_true_standing, judge }
 import ./policy { Policy, Positive, Reading, is_breach, is_good, is_sampled }
 import ./refusal { PollError, RolloutError }
 import ./report { Report }
 import ./schedule { Schedule, Wait, is_rising }
+import ./track { Answer, Track }
 import ./verdict { GateVerdict, Verdict }
 
 // A report for each question that a poll asked, in order, and the verdict after the last.
@@ -15,30 +16,6 @@ pub data Poll { reports: List<Report>, verdict: Verdict }
 // The same, and whether any ended windows have yet to be asked about. Another field in Poll would
 // break the callers that take one apart.
 pub data LimitedPoll { reports: List<Report>, verdict: Verdict, has_windows_left: Bool }
-
-data Answer { window: Int, reading: Reading? }
-
-// A gate and, only for the claims, every answer that the lookup has given for it.
-type Track { gate: Gate, answers: ProofOnly<List<Answer>> = proof_only([]) }
-  // The gate stands where those answers put it.
-  claim every window in @gate.streak_windows() {
-    any answer in @answers {
-      answer.window == window and is_good(@gate.policy, answer.reading)
-    }
-  }
-
-  claim if @gate.last_breach is some(breach) {
-    any answer in @answers {
-      answer.window == breach and is_breach(@gate.policy, answer.reading)
-    }
-  }
-
-  claim every answer in @answers {
-    if is_after(answer.window, @gate.last_breach) {
-      not is_breach(@gate.policy, answer.reading)
-        and if is_good(@gate.policy, answer.reading) { @gate.streak_windows().has(answer.window) }
-    }
-  }
 
 // A gate for each policy, and the windows that they share.
 pub type Rollout {
@@ -96,7 +73,7 @@ pub fn Rollout.new(policies: [Policy], first: Int, step: Int, wait: Int) -> Roll
   valid_step = Positive.of(step) else fail :step_below_one
   valid_wait = Wait.of(wait) else fail :negative_wait
   Rollout {
-    tracks: policies.map(policy => Track { gate: Gate.new(policy) }),
+    tracks: policies.map(policy => Track.new(policy)),
     schedule: Schedule.new(first, valid_step, valid_wait),
   }
 }
@@ -246,22 +223,6 @@ fn ask<E>(metric: Str, window: Int, lookup: readonly fn(Str, Int) -> Reading? fa
   lookup(metric, window)
 }
 
-fn Track.record(edit self, round: [Answer], edit reports: List<Report>) {
-  claim identical(@gate.policy, old @gate.policy)
-  claim identical(@answers, old @answers + round)
-  claim if round.size == 0 { identical(self, old self) }
-
-  for answer in round { reports.push(@record_one(answer)) }
-}
-
-fn Track.record_one(edit self, answer: Answer) -> Report {
-  claim identical(@gate.policy, old @gate.policy)
-  claim identical(@answers, old @answers + [answer])
-
-  @answers = proof_only(@answers + [answer])
-  @gate.record(answer.window, answer.reading)
-}
-
 // Where the rollout stands after its latest poll.
 pub fn Rollout.verdict(self) -> Verdict {
   claim is_true_verdict(result, self)
@@ -294,92 +255,4 @@ pub fn Rollout.verdict(self) -> Verdict {
   has_windows_left = @schedule.has_windows_left()
   is_ready = are_clear and not has_windows_left and not @last_poll_failed
   Verdict { is_ready, last_poll_failed: @last_poll_failed, has_windows_left, gates }
-}
-
-// The claims are written in terms of these definitions.
-
-spec fn was_asked(answers: [Answer], window: Int) -> Bool {
-  any answer in answers { answer.window == window }
-}
-
-// One answer for each window that has been taken up and wasn't already final, oldest first.
-spec fn is_round(answers: [Answer], before: Schedule, after: Schedule) -> Bool {
-  is_rising(answers.map(answer => answer.window)) and every window: Int {
-    was_asked(answers, window) == (after.is_taken(window) and not before.is_final(window))
-  }
-}
-
-spec fn came_from_lookup(answers: [Answer], metric: Str) -> Bool {
-  every answer in answers {
-    any ask(asked, window, _) returned reading {
-      asked == metric and window == answer.window and identical(reading, answer.reading)
-    }
-  }
-}
-
-// Each gate was told what the lookup said of each window that was due, and nothing else.
-spec fn was_told_what_was_due(before: Rollout, after: Rollout) -> Bool {
-  after.tracks.size == before.tracks.size and every at, track in after.tracks {
-    earlier = before.tracks[at].answers
-    identical(track.gate.policy, before.tracks[at].gate.policy)
-      and track.answers.size >= earlier.size
-      and identical(track.answers[..earlier.size], earlier)
-      and is_round(track.answers[earlier.size..], before.schedule, after.schedule)
-      and came_from_lookup(track.answers[earlier.size..], track.gate.policy.metric)
-  }
-}
-
-// All that a failed lookup does to a rollout.
-internal spec fn is_only_held(before: Rollout, after: Rollout) -> Bool {
-  identical(after, Rollout { ..before, last_poll_failed: true })
-}
-
-// The window has been taken up already, or is one of the next `limit`.
-spec fn is_within_limit(schedule: Schedule, window: Int, limit: Int) -> Bool {
-  schedule.is_window(window) and schedule.position_of(window) < schedule.taken_count + limit
-}
-
-spec fn was_good(track: Track, window: Int) -> Bool {
-  any answer in track.answers {
-    answer.window == window and is_good(track.gate.policy, answer.reading)
-  }
-}
-
-spec fn is_awaited(track: Track, schedule: Schedule, window: Int) -> Bool {
-  schedule.is_taken(window) and not schedule.is_final(window) and every answer in track.answers {
-    not (is_sampled(track.gate.policy, answer.reading) and answer.window == window)
-      and not (is_breach(track.gate.policy, answer.reading) and answer.window > window)
-  }
-}
-
-spec fn is_true_of(verdict: GateVerdict, track: Track, schedule: Schedule) -> Bool {
-  opaque
-
-  is_true_standing(verdict, track.gate) and is_rising(verdict.awaited) and every window: Int {
-    verdict.awaited.has(window) == is_awaited(track, schedule, window)
-  }
-}
-
-spec fn is_true_verdict(verdict: Verdict, rollout: Rollout) -> Bool {
-  are_clear = every gate in verdict.gates { gate.standing is :clear }
-  is_held = rollout.last_poll_failed or rollout.schedule.has_windows_left()
-  verdict.is_ready == (are_clear and not is_held)
-    and verdict.last_poll_failed == rollout.last_poll_failed
-    and verdict.has_windows_left == rollout.schedule.has_windows_left()
-    and verdict.gates.size == rollout.tracks.size
-    and every at, gate in verdict.gates { is_true_of(gate, rollout.tracks[at], rollout.schedule) }
-}
-
-// Some stretch holds the required run, and each window in it was good or has had its whole wait.
-spec fn has_settled_run(track: Track, schedule: Schedule) -> Bool {
-  opaque
-
-  any first: Int {
-    any last: Int {
-      counted_within(track.gate, first, last) >= track.gate.policy.required_run
-        and every window in first..=last {
-          if schedule.is_window(window) { schedule.is_final(window) or was_good(track, window) }
-        }
-    }
-  }
 }

@@ -1,0 +1,88 @@
+// The definitions that a rollout's claims are written in.
+part of rollout
+
+spec fn was_asked(answers: [Answer], window: Int) -> Bool {
+  any answer in answers { answer.window == window }
+}
+
+// One answer for each window that has been taken up and wasn't already final, oldest first.
+spec fn is_round(answers: [Answer], before: Schedule, after: Schedule) -> Bool {
+  is_rising(answers.map(answer => answer.window)) and every window: Int {
+    was_asked(answers, window) == (after.is_taken(window) and not before.is_final(window))
+  }
+}
+
+spec fn came_from_lookup(answers: [Answer], metric: Str) -> Bool {
+  every answer in answers {
+    any ask(asked, window, _) returned reading {
+      asked == metric and window == answer.window and identical(reading, answer.reading)
+    }
+  }
+}
+
+// Each gate was told what the lookup said of each window that was due, and nothing else.
+spec fn was_told_what_was_due(before: Rollout, after: Rollout) -> Bool {
+  after.tracks.size == before.tracks.size and every at, track in after.tracks {
+    earlier = before.tracks[at].answers
+    identical(track.gate.policy, before.tracks[at].gate.policy)
+      and track.answers.size >= earlier.size
+      and identical(track.answers[..earlier.size], earlier)
+      and is_round(track.answers[earlier.size..], before.schedule, after.schedule)
+      and came_from_lookup(track.answers[earlier.size..], track.gate.policy.metric)
+  }
+}
+
+// All that a failed lookup does to a rollout.
+internal spec fn is_only_held(before: Rollout, after: Rollout) -> Bool {
+  identical(after, Rollout { ..before, last_poll_failed: true })
+}
+
+// The window has been taken up already, or is one of the next `limit`.
+spec fn is_within_limit(schedule: Schedule, window: Int, limit: Int) -> Bool {
+  schedule.is_window(window) and schedule.position_of(window) < schedule.taken_count + limit
+}
+
+spec fn was_good(track: Track, window: Int) -> Bool {
+  any answer in track.answers {
+    answer.window == window and is_good(track.gate.policy, answer.reading)
+  }
+}
+
+spec fn is_awaited(track: Track, schedule: Schedule, window: Int) -> Bool {
+  schedule.is_taken(window) and not schedule.is_final(window) and every answer in track.answers {
+    not (is_sampled(track.gate.policy, answer.reading) and answer.window == window)
+      and not (is_breach(track.gate.policy, answer.reading) and answer.window > window)
+  }
+}
+
+spec fn is_true_of(verdict: GateVerdict, track: Track, schedule: Schedule) -> Bool {
+  opaque
+
+  is_true_standing(verdict, track.gate) and is_rising(verdict.awaited) and every window: Int {
+    verdict.awaited.has(window) == is_awaited(track, schedule, window)
+  }
+}
+
+spec fn is_true_verdict(verdict: Verdict, rollout: Rollout) -> Bool {
+  are_clear = every gate in verdict.gates { gate.standing is :clear }
+  is_held = rollout.last_poll_failed or rollout.schedule.has_windows_left()
+  verdict.is_ready == (are_clear and not is_held)
+    and verdict.last_poll_failed == rollout.last_poll_failed
+    and verdict.has_windows_left == rollout.schedule.has_windows_left()
+    and verdict.gates.size == rollout.tracks.size
+    and every at, gate in verdict.gates { is_true_of(gate, rollout.tracks[at], rollout.schedule) }
+}
+
+// Some stretch holds the required run, and each window in it was good or has had its whole wait.
+spec fn has_settled_run(track: Track, schedule: Schedule) -> Bool {
+  opaque
+
+  any first: Int {
+    any last: Int {
+      counted_within(track.gate, first, last) >= track.gate.policy.required_run
+        and every window in first..=last {
+          if schedule.is_window(window) { schedule.is_final(window) or was_good(track, window) }
+        }
+    }
+  }
+}
