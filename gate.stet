@@ -106,7 +106,9 @@ pub fn Gate.evaluate<E>(
   @record(window, reading)
 }
 
-// A claim can't name the calls of a parameter, so it names this function's.
+// A claim can't name the calls of a parameter, so it names this function's. rollout.stet has its
+// own copy, because such a claim also counts the calls that a lookup makes. If the two shared one,
+// a gate's lookup that polled a rollout of its own would break the claims on `evaluate`.
 fn ask<E>(metric: Str, window: Int, lookup: readonly fn(Str, Int) -> Reading? fails E) -> Reading?
     fails E {
   lookup(metric, window)

@@ -217,7 +217,9 @@ fn ask_round<E>(
   answers
 }
 
-// A claim can't name the calls of a parameter, so it names this function's.
+// A claim can't name the calls of a parameter, so it names this function's. gate.stet has its own
+// copy, because such a claim also counts the calls that a lookup makes. If the two shared one, a
+// poll's lookup that evaluated a gate of its own would break the claims on polls.
 fn ask<E>(metric: Str, window: Int, lookup: readonly fn(Str, Int) -> Reading? fails E) -> Reading?
     fails E {
   lookup(metric, window)

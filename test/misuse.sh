@@ -80,6 +80,24 @@ accepted "a lookup that prints and logs" <<'END'
   _ = gate.evaluate(1, (_, _) => { Console.print("asked"); Log.line("asked"); good })
 END
 
+# It may use a rollout or a gate of its own. These would be refused if gate.stet and rollout.stet
+# shared one `ask`.
+
+accepted "a gate's lookup that polls a rollout of its own" <<'END'
+  _ = gate.evaluate(1, (_, _) => {
+    var trial = Rollout.new([policy], first: 1, step: 1, wait: 2)
+    if trial.poll(1, (_, _) => good).verdict.is_ready { good } else { none }
+  })
+END
+
+accepted "a poll's lookup that evaluates a gate of its own" <<'END'
+  var rollout = Rollout.new([policy], first: 1, step: 1, wait: 2)
+  _ = rollout.poll(1, (_, _) => {
+    var trial = Gate.new(policy)
+    if trial.evaluate(1, (_, _) => good).streak == 1 { good } else { none }
+  })
+END
+
 # It can't change the caller's gates or variables, or the outside world.
 
 refused edit-overlap "a lookup that changes its own gate" <<'END'
