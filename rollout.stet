@@ -13,8 +13,9 @@ import ./verdict { GateVerdict, Verdict }
 // A report for each question that a poll asked, in order, and the verdict after the last.
 pub data Poll { reports: List<Report>, verdict: Verdict }
 
-// The same, and whether any ended windows have yet to be asked about. Another field in Poll would
-// break the callers that take one apart.
+// The same, and whether any ended windows have yet to be asked about. That's a copy of the
+// verdict's own field, so the two always agree. Another field in Poll would break the callers that
+// take one apart.
 pub data LimitedPoll { reports: List<Report>, verdict: Verdict, has_windows_left: Bool }
 
 // A gate for each policy, and the windows that they share.
@@ -24,6 +25,7 @@ pub type Rollout {
   // A lookup has failed, and no poll has succeeded since.
   last_poll_failed: Bool = false,
 }
+  // With no gates, a rollout would be ready without any evidence.
   claim @tracks.size >= 1
 
   // Each gate has been told of every window that polls have taken up, and of no other.
@@ -33,24 +35,32 @@ pub type Rollout {
     }
   }
 
-  // These also bind any method that's added later. A release never goes out on what was known
-  // before a lookup failed.
+  // The rules below bind both kinds of poll, and any method that's added later. No gate is added,
+  // dropped or given another policy.
   claim every method {
-    if @verdict() returns verdict { not (verdict.is_ready and ask failed _) }
-  }
-  // Only a poll starts that hold, or ends it.
-  claim every pub method {
-    @last_poll_failed == old @last_poll_failed or Rollout.advance called
+    @tracks.size == (old @tracks).size
+      and every at, track in @tracks { identical(track.gate.policy, (old @tracks)[at].gate.policy) }
   }
 
+  // The gates and windows change only in a call that succeeds, and has had an answer.
   claim every method {
     (identical(@tracks, old @tracks) and identical(@schedule, old @schedule))
       or (succeeds and ask returned _)
   }
 
+  // A failed lookup holds the release, and changes nothing else.
   claim every method {
-    @tracks.size == (old @tracks).size
-      and every at, track in @tracks { identical(track.gate.policy, (old @tracks)[at].gate.policy) }
+    if ask failed _ { is_only_held(old self, self) }
+  }
+
+  // So a release never goes out on what was known before a lookup failed.
+  claim every method {
+    if @verdict() returns verdict { not (verdict.is_ready and ask failed _) }
+  }
+
+  // Only a poll starts the hold for a failed lookup, or ends it.
+  claim every pub method {
+    @last_poll_failed == old @last_poll_failed or Rollout.advance called
   }
 
 // The windows are first, first + step, and so on. Polls ask about each one until `wait` later ones
@@ -87,14 +97,16 @@ pub fn Rollout.poll<E>(
   lookup: readonly fn(metric: Str, window: Int) -> Reading? fails E,
 ) -> Poll fails E {
   claim fails == (ask failed _)
-  claim before ask(_, _, _) { ask never failed }
-  claim if fails { is_only_held(old self, self) } else { not @last_poll_failed }
-  claim if succeeds { identical(@schedule, (old @schedule).advanced_to(now)) }
   claim if succeeds {
-    is_true_verdict(result.verdict, self) and not @schedule.has_windows_left()
+    is_successful_poll(old self, self, now, none, result.verdict)
   }
 
-  claim if succeeds { was_told_what_was_due(old self, self) }
+  // Nothing is asked once a lookup has failed. Each kind of poll says this for itself, since under
+  // the type it wouldn't cover a poll that retried forever.
+  claim before ask(_, _, _) { ask never failed }
+
+  // With no limit, no windows are left.
+  claim if succeeds { not result.verdict.has_windows_left }
 
   @advance(now, none, lookup)
 }
@@ -110,17 +122,18 @@ pub fn Rollout.poll_with_limit<E>(
   spec is_refused = limit is some(most) and most < 1
 
   claim fails == (is_refused or ask failed _)
-  claim if is_refused { ask never called and identical(self, old self) }
-  claim before ask(_, _, _) { ask never failed }
-  claim if ask failed _ { is_only_held(old self, self) }
-  claim if succeeds { not @last_poll_failed }
   claim if succeeds {
-    identical(@schedule, (old @schedule).advanced_to(now, limit))
+    is_successful_poll(old self, self, now, limit, result.verdict)
   }
 
-  claim if succeeds { is_true_verdict(result.verdict, self) }
-  claim if succeeds { result.has_windows_left == @schedule.has_windows_left() }
-  claim if succeeds { was_told_what_was_due(old self, self) }
+  claim before ask(_, _, _) { ask never failed }
+
+  // The rest is what a limit adds. A refused one isn't a failed lookup, so it neither starts a hold
+  // nor ends one.
+  claim if is_refused { ask never called and identical(self, old self) }
+
+  // A caller may go by either field.
+  claim if succeeds { result.has_windows_left == result.verdict.has_windows_left }
 
   // Even a poll that goes on to fail asks about no window beyond its limit.
   claim before ask(_, window, _) {
@@ -133,9 +146,10 @@ pub fn Rollout.poll_with_limit<E>(
   }
 
   Poll { reports, verdict } = @advance(now, valid_limit, lookup)
-  LimitedPoll { reports, verdict, has_windows_left: @schedule.has_windows_left() }
+  LimitedPoll { reports, verdict, has_windows_left: verdict.has_windows_left }
 }
 
+// Does the work of both kinds of poll.
 fn Rollout.advance<E>(
   edit self,
   now: Int,
@@ -143,13 +157,9 @@ fn Rollout.advance<E>(
   lookup: readonly fn(Str, Int) -> Reading? fails E,
 ) -> Poll fails E {
   claim fails == (ask failed _)
-  claim if fails { is_only_held(old self, self) } else { not @last_poll_failed }
   claim if succeeds {
-    identical(@schedule, (old @schedule).advanced_to(now, limit))
+    is_successful_poll(old self, self, now, limit, result.verdict)
   }
-
-  claim if succeeds { is_true_verdict(result.verdict, self) }
-  claim if succeeds { was_told_what_was_due(old self, self) }
 
   // The poll counts as failed until it has all its answers.
   @last_poll_failed = true

@@ -1,6 +1,21 @@
 // The definitions that a rollout's claims are written in.
 part of rollout
 
+// What every poll that succeeds promises, with a limit or without. It moves the windows on, tells
+// each gate what was due, ends any hold for a failed lookup, and returns the true verdict.
+spec fn is_successful_poll(
+  before: Rollout,
+  after: Rollout,
+  now: Int,
+  limit: Positive?,
+  verdict: Verdict,
+) -> Bool {
+  identical(after.schedule, before.schedule.advanced_to(now, limit))
+    and was_told_what_was_due(before, after)
+    and not after.last_poll_failed
+    and is_true_verdict(verdict, after)
+}
+
 spec fn was_asked(answers: [Answer], window: Int) -> Bool {
   any answer in answers { answer.window == window }
 }
