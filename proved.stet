@@ -1,5 +1,6 @@
 // The rules about a gate's whole life, and about lookups that fail. This file is only here for its
 // proofs, and the package's users can't import it.
+import ./answer { Answer, was_good }
 import ./rollout { is_only_held }
 import ./window_gate {
   Gate, LimitedPoll, Policy, Poll, PollError, Reading, Report, Rollout, is_after, is_breach,
@@ -8,65 +9,63 @@ import ./window_gate {
 
 must be proved
 
-pub data Arrival { window: Int, reading: Reading? }
-
 // Stands for any gate: a new one that has been told of any windows, in any order, with any repeats.
-pub fn replay(policy: Policy, arrivals: [Arrival]) -> Gate {
+pub fn replay(policy: Policy, answers: [Answer]) -> Gate {
   claim identical(result.policy, policy)
 
   // Each window in the streak was good, and came after every breach.
   claim every window in result.streak_windows() {
-    was_good(policy, arrivals, window) and follows_every_breach(policy, arrivals, window)
+    was_good(policy, answers, window) and follows_every_breach(policy, answers, window)
   }
 
   // No such window is left out.
-  claim every arrival in arrivals {
-    if is_good(policy, arrival.reading) and follows_every_breach(policy, arrivals, arrival.window) {
-      result.streak_windows().has(arrival.window)
+  claim every answer in answers {
+    if is_good(policy, answer.reading) and follows_every_breach(policy, answers, answer.window) {
+      result.streak_windows().has(answer.window)
     }
   }
 
   // A streak never exceeds the number of different windows that had enough samples.
-  claim result.streak() <= sampled_windows(policy, arrivals).size
+  claim result.streak() <= sampled_windows(policy, answers).size
 
   var gate = Gate.new(policy)
-  for at, arrival in arrivals {
+  for at, answer in answers {
     invariant identical(gate.policy, policy)
-    invariant every seen in arrivals[..at] {
+    invariant every seen in answers[..at] {
       if is_breach(policy, seen.reading) { not is_after(seen.window, gate.last_breach) }
     }
 
     invariant if gate.last_breach is some(breach) {
-      any seen in arrivals[..at] { seen.window == breach and is_breach(policy, seen.reading) }
+      any seen in answers[..at] { seen.window == breach and is_breach(policy, seen.reading) }
     }
 
-    invariant every window in gate.streak_windows() { was_good(policy, arrivals, window) }
-    invariant every seen in arrivals[..at] {
+    invariant every window in gate.streak_windows() { was_good(policy, answers, window) }
+    invariant every seen in answers[..at] {
       if is_good(policy, seen.reading) and is_after(seen.window, gate.last_breach) {
         gate.streak_windows().has(seen.window)
       }
     }
 
     // This lookup answers only the right question, so the claims also cover what it's asked.
-    _ = gate.evaluate(arrival.window, (metric, window) => {
-      if metric == policy.metric and window == arrival.window { arrival.reading } else { none }
+    _ = gate.evaluate(answer.window, (metric, window) => {
+      if metric == policy.metric and window == answer.window { answer.reading } else { none }
     })
   }
 
-  proof pigeonhole(gate.streak_windows(), window => window, sampled_windows(policy, arrivals))
+  proof pigeonhole(gate.streak_windows(), window => window, sampled_windows(policy, answers))
   gate
 }
 
 // One lucky window isn't enough, however often it's reported.
-pub fn opens_on_one_window(policy: Policy, arrivals: [Arrival], lucky: Int) -> Bool {
+pub fn opens_on_one_window(policy: Policy, answers: [Answer], lucky: Int) -> Bool {
   proved require policy.required_run > 1
-  proved require every arrival in arrivals {
-    if is_good(policy, arrival.reading) { arrival.window == lucky }
+  proved require every answer in answers {
+    if is_good(policy, answer.reading) { answer.window == lucky }
   }
 
   claim not result
 
-  gate = replay(policy, arrivals)
+  gate = replay(policy, answers)
   gate.is_open()
 }
 
@@ -84,24 +83,24 @@ pub data LookupFailed { code: Int }
 
 // A generic function is proved for the closures that it's given, so this gives it one that can
 // fail.
-pub fn evaluate_or_fail(edit gate: Gate, arrival: Arrival, outage: LookupFailed?) -> Report {
+pub fn evaluate_or_fail(edit gate: Gate, answer: Answer, outage: LookupFailed?) -> Report {
   // An outage is never taken for a window without data, and the caller gets the lookup's own
   // failure.
   claim if outage is some(expected) {
     fails LookupFailed { code } and code == expected.code and identical(gate, old gate)
   } else {
-    succeeds and is_step(old gate, gate, arrival.window, arrival.reading)
+    succeeds and is_step(old gate, gate, answer.window, answer.reading)
   }
 
   // The lookup is called just once, whether it answers or fails.
   claim look_up.calls.size == 1
 
-  gate.evaluate(arrival.window, (_, _) => look_up(arrival, outage))
+  gate.evaluate(answer.window, (_, _) => look_up(answer, outage))
 }
 
-fn look_up(arrival: Arrival, outage: LookupFailed?) -> Reading? {
+fn look_up(answer: Answer, outage: LookupFailed?) -> Reading? {
   if outage is some(failure) { fail failure }
-  arrival.reading
+  answer.reading
 }
 
 // Gives `poll` a lookup that can answer anything to each question, or fail at any.
@@ -151,15 +150,15 @@ pub fn limited_poll_or_fail(
 }
 
 // Lists each window that had enough samples, just once.
-spec fn sampled_windows(policy: Policy, arrivals: [Arrival]) -> [Int] {
-  claim every arrival in arrivals {
-    if is_sampled(policy, arrival.reading) { result.has(arrival.window) }
+spec fn sampled_windows(policy: Policy, answers: [Answer]) -> [Int] {
+  claim every answer in answers {
+    if is_sampled(policy, answer.reading) { result.has(answer.window) }
   }
 
   // Without these, a longer list would loosen the limit on a streak, and it would still be proved.
   claim every window in result {
-    any arrival in arrivals {
-      arrival.window == window and is_sampled(policy, arrival.reading)
+    any answer in answers {
+      answer.window == window and is_sampled(policy, answer.reading)
     }
   }
 
@@ -167,20 +166,14 @@ spec fn sampled_windows(policy: Policy, arrivals: [Arrival]) -> [Int] {
     every j in 0..i { result[i] != result[j] }
   }
 
-  last = arrivals.last() else return []
-  earlier = sampled_windows(policy, arrivals[..arrivals.size - 1])
+  last = answers.last() else return []
+  earlier = sampled_windows(policy, answers[..answers.size - 1])
   is_new = is_sampled(policy, last.reading) and not earlier.has(last.window)
   if is_new { earlier + [last.window] } else { earlier }
 }
 
-spec fn was_good(policy: Policy, arrivals: [Arrival], window: Int) -> Bool {
-  any arrival in arrivals {
-    arrival.window == window and is_good(policy, arrival.reading)
-  }
-}
-
-spec fn follows_every_breach(policy: Policy, arrivals: [Arrival], window: Int) -> Bool {
-  every arrival in arrivals {
-    if is_breach(policy, arrival.reading) { arrival.window < window }
+spec fn follows_every_breach(policy: Policy, answers: [Answer], window: Int) -> Bool {
+  every answer in answers {
+    if is_breach(policy, answer.reading) { answer.window < window }
   }
 }

@@ -1,13 +1,14 @@
 // Judges a release by several gates, and asks again about windows whose data may be late.
 part specs/rollout, proofs/rollout, proofs/catch_up
 
+import ./answer { Answer, was_asked, was_good }
 import ./gate { Gate }
 import ./judge { counted_within, covers_newest, is_true_standing, judge }
-import ./policy { Policy, Positive, Reading, is_breach, is_good, is_sampled }
+import ./policy { Policy, Positive, Reading, is_breach, is_sampled }
 import ./refusal { PollError, RolloutError }
 import ./report { Report }
 import ./schedule { Schedule, Wait, is_rising }
-import ./track { Answer, Track }
+import ./track { Track }
 import ./verdict { GateVerdict, Verdict }
 
 // A report for each question that a poll asked, in order, and the verdict after the last.

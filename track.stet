@@ -1,21 +1,15 @@
 // One gate of a rollout and, only for the claims, every answer that the lookup has given for it.
+import ./answer { Answer, was_good }
 import ./gate { Gate, is_after }
-import ./policy { Policy, Reading, is_breach, is_good }
+import ./policy { Policy, is_breach, is_good }
 import ./report { Report }
-
-internal data Answer { window: Int, reading: Reading? }
 
 internal type Track {
   internal readonly gate: Gate,
   internal readonly answers: ProofOnly<List<Answer>> = proof_only([]),
 }
   // The gate stands where those answers put it.
-  claim every window in @gate.streak_windows() {
-    any answer in @answers {
-      answer.window == window and is_good(@gate.policy, answer.reading)
-    }
-  }
-
+  claim every window in @gate.streak_windows() { was_good(@gate.policy, @answers, window) }
   claim if @gate.last_breach is some(breach) {
     any answer in @answers {
       answer.window == breach and is_breach(@gate.policy, answer.reading)

@@ -39,7 +39,9 @@ proof fn run_is_settled(track: Track, schedule: Schedule, first: Int, last: Int)
     }
 
     prove every window in low..=high {
-      if schedule.is_window(window) { schedule.is_final(window) or was_good(track, window) }
+      if schedule.is_window(window) {
+        schedule.is_final(window) or was_good(track.gate.policy, track.answers, window)
+      }
     }
   }
 }

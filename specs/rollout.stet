@@ -16,10 +16,6 @@ spec fn is_successful_poll(
     and is_true_verdict(verdict, after)
 }
 
-spec fn was_asked(answers: [Answer], window: Int) -> Bool {
-  any answer in answers { answer.window == window }
-}
-
 // One answer for each window that has been taken up and wasn't already final, oldest first.
 spec fn is_round(answers: [Answer], before: Schedule, after: Schedule) -> Bool {
   is_rising(answers.map(answer => answer.window)) and every window: Int {
@@ -57,12 +53,6 @@ spec fn is_within_limit(schedule: Schedule, window: Int, limit: Int) -> Bool {
   schedule.is_window(window) and schedule.position_of(window) < schedule.taken_count + limit
 }
 
-spec fn was_good(track: Track, window: Int) -> Bool {
-  any answer in track.answers {
-    answer.window == window and is_good(track.gate.policy, answer.reading)
-  }
-}
-
 spec fn is_awaited(track: Track, schedule: Schedule, window: Int) -> Bool {
   schedule.is_taken(window) and not schedule.is_final(window) and every answer in track.answers {
     not (is_sampled(track.gate.policy, answer.reading) and answer.window == window)
@@ -96,7 +86,9 @@ spec fn has_settled_run(track: Track, schedule: Schedule) -> Bool {
     any last: Int {
       counted_within(track.gate, first, last) >= track.gate.policy.required_run
         and every window in first..=last {
-          if schedule.is_window(window) { schedule.is_final(window) or was_good(track, window) }
+          if schedule.is_window(window) {
+            schedule.is_final(window) or was_good(track.gate.policy, track.answers, window)
+          }
         }
     }
   }
