@@ -8,10 +8,10 @@ import ./verdict { GateVerdict, Standing }
 // `pending` is the windows that have been taken up and aren't final, oldest first.
 internal fn judge(gate: Gate, pending: [Int]) -> GateVerdict {
   proved require is_rising(pending) and covers_newest(pending, gate)
-  claim is_true_standing(result, gate)
+  claim standing_fits_awaited(result, gate)
   claim is_rising(result.awaited)
   claim every window: Int {
-    result.awaited.has(window) == (pending.has(window) and lacks(gate, window))
+    result.awaited.has(window) == (pending.has(window) and is_gap_in_streak(gate, window))
   }
 
   standing: Standing = if not gate.is_open() {
@@ -37,7 +37,7 @@ fn awaits(gate: Gate, window: Int) -> Bool {
 fn has_unbroken_run(gate: Gate, pending: [Int]) -> Bool {
   proved require is_rising(pending) and covers_newest(pending, gate)
   claim result == any first: Int {
-    any last: Int { is_whole_run(gate, pending, first, last) }
+    any last: Int { is_run_without_gaps(gate, pending, first, last) }
   }
 
   // `before_gap` counts the streak up to `top`, which is just below the last gap that was passed,
@@ -49,10 +49,10 @@ fn has_unbroken_run(gate: Gate, pending: [Int]) -> Bool {
     invariant before_gap == counted_within(gate, Int.min_value(), top)
     invariant run == if at == pending.size { 0 } else { counted_within(gate, pending[at], top) }
     invariant every other in pending[..at] { other <= top }
-    invariant every other in pending[at..] { other > top or not lacks(gate, other) }
+    invariant every other in pending[at..] { other > top or not is_gap_in_streak(gate, other) }
     invariant every first: Int {
       every last: Int {
-        if last > top { not is_whole_run(gate, pending, first, last) }
+        if last > top { not is_run_without_gaps(gate, pending, first, last) }
       }
     }
 

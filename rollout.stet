@@ -3,7 +3,7 @@ part specs/rollout, proofs/rollout, proofs/catch_up
 
 import ./answer { Answer, was_asked, was_good }
 import ./gate { Gate }
-import ./judge { counted_within, covers_newest, is_true_standing, judge }
+import ./judge { counted_within, covers_newest, standing_fits_awaited, judge }
 import ./policy { Policy, Positive, Reading, is_breach, is_sampled }
 import ./refusal { PollError, RolloutError }
 import ./report { Report }

@@ -18,7 +18,7 @@ pub fn catch_up_both_ways(
 ) -> Endings {
   proved require every poll in later { poll.now <= now }
   claim succeeds
-    and if is_unchanged(store) and not result.limited.has_windows_left {
+    and if answers_came_from(store) and not result.limited.has_windows_left {
       identical(result.limited.verdict, result.plain.verdict)
     }
 
@@ -26,7 +26,7 @@ pub fn catch_up_both_ways(
   plain = poll_store(edit whole, now, store)
   var last = poll_store_with_limit(edit limited, now, limit, store)
   for next in later {
-    invariant if is_unchanged(store) {
+    invariant if answers_came_from(store) {
       has_read(start, whole, store) and has_read(start, limited, store)
     }
 
@@ -36,12 +36,12 @@ pub fn catch_up_both_ways(
 
     spec before = limited
     last = poll_store_with_limit(edit limited, next.now, next.limit, store)
-    prove if is_unchanged(store) { has_read(start, limited, store) } by {
+    prove if answers_came_from(store) { has_read(start, limited, store) } by {
       reads_add_up(start, before, limited, store)
     }
   }
 
-  prove if is_unchanged(store) and not last.has_windows_left {
+  prove if answers_came_from(store) and not last.has_windows_left {
     identical(plain.verdict, last.verdict)
   } by {
     same_reads_same_verdict(start, whole, limited, store, plain.verdict, last.verdict)
@@ -50,18 +50,18 @@ pub fn catch_up_both_ways(
   Endings { plain, limited: last }
 }
 
-// The first claim here, and in the next function, shows that `is_unchanged` isn't an empty
-// condition.
+// The claim on `Rollout.verdict` here, and in the next function, shows that `answers_came_from`
+// isn't an empty condition.
 fn poll_store(edit rollout: Rollout, now: Int, store: Store) -> Poll {
-  claim before Rollout.verdict(_) { is_unchanged(store) }
-  claim if is_unchanged(store) { has_read(old rollout, rollout, store) }
+  claim before Rollout.verdict(_) { answers_came_from(store) }
+  claim if answers_came_from(store) { has_read(old rollout, rollout, store) }
   claim is_true_verdict(result.verdict, rollout)
   claim identical(rollout.schedule, (old rollout).schedule.advanced_to(now))
   claim not rollout.last_poll_failed
 
   spec before = rollout
   poll = rollout.poll(now, (metric, window) => store.get((metric, window)))
-  prove if is_unchanged(store) { has_read(before, rollout, store) } by {
+  prove if answers_came_from(store) { has_read(before, rollout, store) } by {
     poll_is_read(before, rollout, store)
   }
 
@@ -75,23 +75,23 @@ fn poll_store_with_limit(
   store: Store,
 ) -> LimitedPoll {
   claim succeeds and is_true_verdict(result.verdict, rollout)
-  claim before Rollout.verdict(_) { is_unchanged(store) }
-  claim if is_unchanged(store) { has_read(old rollout, rollout, store) }
+  claim before Rollout.verdict(_) { answers_came_from(store) }
+  claim if answers_came_from(store) { has_read(old rollout, rollout, store) }
   claim identical(rollout.schedule, (old rollout).schedule.advanced_to(now, limit))
   claim succeeds and result.has_windows_left == rollout.schedule.has_windows_left()
   claim succeeds and not rollout.last_poll_failed
 
   spec before = rollout
   poll = rollout.poll_with_limit(now, limit, (metric, window) => store.get((metric, window)))
-  prove if is_unchanged(store) { has_read(before, rollout, store) } by {
+  prove if answers_came_from(store) { has_read(before, rollout, store) } by {
     poll_is_read(before, rollout, store)
   }
 
   poll
 }
 
-// Each answer so far is the one that's in this store.
-spec fn is_unchanged(store: Store) -> Bool {
+// Each answer that the lookup has given so far is the one that's in this store.
+spec fn answers_came_from(store: Store) -> Bool {
   every ask(metric, window, _) returned reading { identical(reading, store.get((metric, window))) }
 }
 
@@ -227,7 +227,9 @@ proof fn same_answers_same_verdict(
   of_a: GateVerdict,
   of_b: GateVerdict,
 ) {
-  require knows_the_same(a, b), is_true_of(of_a, a, schedule), is_true_of(of_b, b, schedule)
+  require knows_the_same(a, b),
+    is_true_gate_verdict(of_a, a, schedule),
+    is_true_gate_verdict(of_b, b, schedule)
   claim identical(of_a, of_b)
 
   pigeonhole(a.gate.streak_windows(), window => window, b.gate.streak_windows())

@@ -2,7 +2,7 @@ part of rollout
 
 proof fn clear_is_settled(verdict: GateVerdict, track: Track, schedule: Schedule) {
   require every window in track.gate.streak_windows() { schedule.is_taken(window) }
-  require is_true_of(verdict, track, schedule)
+  require is_true_gate_verdict(verdict, track, schedule)
   claim if verdict.standing is :clear { has_settled_run(track, schedule) }
 
   prove every first: Int {
@@ -22,7 +22,7 @@ proof fn run_is_settled(track: Track, schedule: Schedule, first: Int, last: Int)
   require every window in track.gate.streak_windows() { schedule.is_taken(window) }
   require counted_within(track.gate, first, last) >= track.gate.policy.required_run
   require every window: Int {
-    if first <= window <= last { not is_awaited(track, schedule, window) }
+    if first <= window <= last { not is_awaited_by_answers(track, schedule, window) }
   }
 
   claim has_settled_run(track, schedule)

@@ -23,6 +23,7 @@ spec fn is_round(answers: [Answer], before: Schedule, after: Schedule) -> Bool {
   }
 }
 
+// The lookup gave each of these answers, when it was asked about that window of this metric.
 spec fn came_from_lookup(answers: [Answer], metric: Str) -> Bool {
   every answer in answers {
     any ask(asked, window, _) returned reading {
@@ -53,21 +54,25 @@ spec fn is_within_limit(schedule: Schedule, window: Int, limit: Int) -> Bool {
   schedule.is_window(window) and schedule.position_of(window) < schedule.taken_count + limit
 }
 
-spec fn is_awaited(track: Track, schedule: Schedule, window: Int) -> Bool {
+// The window's data may still come, going by the lookup's answers and not by the gate's own state.
+// It's pending, it has never had enough samples, and no later window has been a breach.
+spec fn is_awaited_by_answers(track: Track, schedule: Schedule, window: Int) -> Bool {
   schedule.is_taken(window) and not schedule.is_final(window) and every answer in track.answers {
     not (is_sampled(track.gate.policy, answer.reading) and answer.window == window)
       and not (is_breach(track.gate.policy, answer.reading) and answer.window > window)
   }
 }
 
-spec fn is_true_of(verdict: GateVerdict, track: Track, schedule: Schedule) -> Bool {
+// Every field of one gate's verdict is right, including its list of awaited windows.
+spec fn is_true_gate_verdict(verdict: GateVerdict, track: Track, schedule: Schedule) -> Bool {
   opaque
 
-  is_true_standing(verdict, track.gate) and is_rising(verdict.awaited) and every window: Int {
-    verdict.awaited.has(window) == is_awaited(track, schedule, window)
+  standing_fits_awaited(verdict, track.gate) and is_rising(verdict.awaited) and every window: Int {
+    verdict.awaited.has(window) == is_awaited_by_answers(track, schedule, window)
   }
 }
 
+// Every field of the rollout's verdict is right, and so is each gate's.
 spec fn is_true_verdict(verdict: Verdict, rollout: Rollout) -> Bool {
   are_clear = every gate in verdict.gates { gate.standing is :clear }
   is_held = rollout.last_poll_failed or rollout.schedule.has_windows_left()
@@ -75,7 +80,9 @@ spec fn is_true_verdict(verdict: Verdict, rollout: Rollout) -> Bool {
     and verdict.last_poll_failed == rollout.last_poll_failed
     and verdict.has_windows_left == rollout.schedule.has_windows_left()
     and verdict.gates.size == rollout.tracks.size
-    and every at, gate in verdict.gates { is_true_of(gate, rollout.tracks[at], rollout.schedule) }
+    and every at, gate in verdict.gates {
+      is_true_gate_verdict(gate, rollout.tracks[at], rollout.schedule)
+    }
 }
 
 // Some stretch holds the required run, and each window in it was good or has had its whole wait.
