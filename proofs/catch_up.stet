@@ -95,17 +95,13 @@ spec fn answers_came_from(store: Store) -> Bool {
   every ask(metric, window, _) returned reading { identical(reading, store.get((metric, window))) }
 }
 
+// A poll whose answers are the store's has read that store.
 proof fn poll_is_read(before: Rollout, after: Rollout, store: Store) {
-  require follows(before.schedule, after.schedule), after.tracks.size == before.tracks.size
+  require follows(before.schedule, after.schedule), had_one_round(before, after)
   require every at, track in after.tracks {
-    earlier = before.tracks[at].answers
-    identical(track.gate.policy, before.tracks[at].gate.policy)
-      and track.answers.size >= earlier.size
-      and identical(track.answers[..earlier.size], earlier)
-      and is_round(track.answers[earlier.size..], before.schedule, after.schedule)
-      and every answer in track.answers[earlier.size..] {
-        identical(answer.reading, store.get((track.gate.policy.metric, answer.window)))
-      }
+    every answer in new_answers(before.tracks[at], track) {
+      identical(answer.reading, store.get((track.gate.policy.metric, answer.window)))
+    }
   }
 
   claim has_read(before, after, store)

@@ -34,14 +34,26 @@ spec fn came_from_lookup(answers: [Answer], metric: Str) -> Bool {
 
 // Each gate was told what the lookup said of each window that was due, and nothing else.
 spec fn was_told_what_was_due(before: Rollout, after: Rollout) -> Bool {
-  after.tracks.size == before.tracks.size and every at, track in after.tracks {
-    earlier = before.tracks[at].answers
-    identical(track.gate.policy, before.tracks[at].gate.policy)
-      and track.answers.size >= earlier.size
-      and identical(track.answers[..earlier.size], earlier)
-      and is_round(track.answers[earlier.size..], before.schedule, after.schedule)
-      and came_from_lookup(track.answers[earlier.size..], track.gate.policy.metric)
+  had_one_round(before, after) and every at, track in after.tracks {
+    came_from_lookup(new_answers(before.tracks[at], track), track.gate.policy.metric)
   }
+}
+
+// Each gate kept its policy and its answers, and gained a round of them, from whatever source.
+spec fn had_one_round(before: Rollout, after: Rollout) -> Bool {
+  after.tracks.size == before.tracks.size and every at, track in after.tracks {
+    earlier = before.tracks[at]
+    identical(track.gate.policy, earlier.gate.policy)
+      and track.answers.size >= earlier.answers.size
+      and identical(track.answers[..earlier.answers.size], earlier.answers)
+      and is_round(new_answers(earlier, track), before.schedule, after.schedule)
+  }
+}
+
+spec fn new_answers(before: Track, after: Track) -> [Answer] {
+  require before.answers.size <= after.answers.size
+
+  after.answers[before.answers.size..]
 }
 
 // All that a failed lookup does to a rollout.
