@@ -340,7 +340,7 @@ What a poll records is proved, but how it calls your lookup is only tested:
 - It asks nothing if its limit is refused.
 - If the lookup fails, the poll asks no more and fails too. It doesn't take that for missing data.
 
-The rules on lookups are proved for stand-ins in proved.stet and proofs/catch_up.stet, which between
+The rules on lookups are proved for stand-ins in proofs/, which between
 them can give any answer or fail. The proofs take your word that a reading is true and complete,
 that your windows are numbered in time order, and that those up to `now` have really ended. They
 don't stop you from replacing a gate or a rollout with a new one, or with an older copy.

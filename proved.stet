@@ -1,179 +1,6 @@
-// The rules about a gate's whole life, and about lookups that fail. This file is only here for its
-// proofs, and the package's users can't import it.
-import ./answer { Answer, was_good }
-import ./rollout { is_only_held }
-import ./window_gate {
-  Gate, LimitedPoll, Policy, Poll, PollError, Reading, Report, Rollout, is_after, is_breach,
-  is_good, is_sampled, is_step,
-}
+// Has the prover check the rules that need stand-ins for a caller. The package's users can't import
+// these files. The others in proofs/ are parts of rollout.stet, because they look inside a rollout.
+import ./proofs/failed_lookup
+import ./proofs/gate_life
 
 must be proved
-
-// Stands for any gate: a new one that has been told of any windows, in any order, with any repeats.
-pub fn replay(policy: Policy, answers: [Answer]) -> Gate {
-  claim identical(result.policy, policy)
-
-  // Each window in the streak was good, and came after every breach.
-  claim every window in result.streak_windows() {
-    was_good(policy, answers, window) and follows_every_breach(policy, answers, window)
-  }
-
-  // No such window is left out.
-  claim every answer in answers {
-    if is_good(policy, answer.reading) and follows_every_breach(policy, answers, answer.window) {
-      result.streak_windows().has(answer.window)
-    }
-  }
-
-  // A streak never exceeds the number of different windows that had enough samples.
-  claim result.streak() <= sampled_windows(policy, answers).size
-
-  var gate = Gate.new(policy)
-  for at, answer in answers {
-    invariant identical(gate.policy, policy)
-    invariant every seen in answers[..at] {
-      if is_breach(policy, seen.reading) { not is_after(seen.window, gate.last_breach) }
-    }
-
-    invariant if gate.last_breach is some(breach) {
-      any seen in answers[..at] { seen.window == breach and is_breach(policy, seen.reading) }
-    }
-
-    invariant every window in gate.streak_windows() { was_good(policy, answers, window) }
-    invariant every seen in answers[..at] {
-      if is_good(policy, seen.reading) and is_after(seen.window, gate.last_breach) {
-        gate.streak_windows().has(seen.window)
-      }
-    }
-
-    // This lookup answers only the right question, so the claims also cover what it's asked.
-    _ = gate.evaluate(answer.window, (metric, window) => {
-      if metric == policy.metric and window == answer.window { answer.reading } else { none }
-    })
-  }
-
-  proof pigeonhole(gate.streak_windows(), window => window, sampled_windows(policy, answers))
-  gate
-}
-
-// One lucky window isn't enough, however often it's reported.
-pub fn opens_on_one_window(policy: Policy, answers: [Answer], lucky: Int) -> Bool {
-  proved require policy.required_run > 1
-  proved require every answer in answers {
-    if is_good(policy, answer.reading) { answer.window == lucky }
-  }
-
-  claim not result
-
-  gate = replay(policy, answers)
-  gate.is_open()
-}
-
-// The fields' types keep out the numbers that README.md rules out, so nobody can hold one.
-pub proof fn numbers_make_sense(policy: Policy, reading: Reading) {
-  claim policy.min_samples >= 1 and policy.required_run >= 1
-  claim match policy.threshold {
-    :at_most(limit) | :at_least(limit) => not limit.is_nan()
-  }
-
-  claim reading.samples >= 0
-}
-
-pub data LookupFailed { code: Int }
-
-// A generic function is proved for the closures that it's given, so this gives it one that can
-// fail.
-pub fn evaluate_or_fail(edit gate: Gate, answer: Answer, outage: LookupFailed?) -> Report {
-  // An outage is never taken for a window without data, and the caller gets the lookup's own
-  // failure.
-  claim if outage is some(expected) {
-    fails LookupFailed { code } and code == expected.code and identical(gate, old gate)
-  } else {
-    succeeds and is_step(old gate, gate, answer.window, answer.reading)
-  }
-
-  // The lookup is called just once, whether it answers or fails.
-  claim look_up.calls.size == 1
-
-  gate.evaluate(answer.window, (_, _) => look_up(answer, outage))
-}
-
-fn look_up(answer: Answer, outage: LookupFailed?) -> Reading? {
-  if outage is some(failure) { fail failure }
-  answer.reading
-}
-
-// Gives `poll` a lookup that can answer anything to each question, or fail at any.
-pub fn poll_or_fail(
-  edit rollout: Rollout,
-  now: Int,
-  store: Map<(Text, Int), Reading>,
-  outages: Set<(Text, Int)>,
-  failure: LookupFailed,
-) -> Poll {
-  // The caller gets the lookup's own failure, and the rollout that it had, but on hold.
-  claim if fails LookupFailed { code } {
-    is_only_held(old rollout, rollout) and code == failure.code
-  }
-
-  claim if outages.size == 0 { succeeds }
-
-  rollout.poll(now, (metric, window) => {
-    if outages.has((metric, window)) { fail failure }
-    store.get((metric, window))
-  })
-}
-
-// The same for a poll with any limit, or none.
-pub fn limited_poll_or_fail(
-  edit rollout: Rollout,
-  now: Int,
-  limit: Int?,
-  store: Map<(Text, Int), Reading>,
-  outages: Set<(Text, Int)>,
-  failure: LookupFailed,
-) -> LimitedPoll {
-  spec is_refused = limit is some(most) and most < 1
-
-  claim (fails PollError.limit_below_one) == is_refused
-  claim if is_refused { identical(rollout, old rollout) }
-  claim if fails LookupFailed { code } {
-    is_only_held(old rollout, rollout) and code == failure.code
-  }
-
-  claim if outages.size == 0 and not is_refused { succeeds }
-
-  rollout.poll_with_limit(now, limit, (metric, window) => {
-    if outages.has((metric, window)) { fail failure }
-    store.get((metric, window))
-  })
-}
-
-// Lists each window that had enough samples, just once.
-spec fn sampled_windows(policy: Policy, answers: [Answer]) -> [Int] {
-  claim every answer in answers {
-    if is_sampled(policy, answer.reading) { result.has(answer.window) }
-  }
-
-  // Without these, a longer list would loosen the limit on a streak, and it would still be proved.
-  claim every window in result {
-    any answer in answers {
-      answer.window == window and is_sampled(policy, answer.reading)
-    }
-  }
-
-  claim every i in 0..result.size {
-    every j in 0..i { result[i] != result[j] }
-  }
-
-  last = answers.last() else return []
-  earlier = sampled_windows(policy, answers[..answers.size - 1])
-  is_new = is_sampled(policy, last.reading) and not earlier.has(last.window)
-  if is_new { earlier + [last.window] } else { earlier }
-}
-
-spec fn follows_every_breach(policy: Policy, answers: [Answer], window: Int) -> Bool {
-  every answer in answers {
-    if is_breach(policy, answer.reading) { answer.window < window }
-  }
-}

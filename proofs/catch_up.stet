@@ -1,5 +1,5 @@
-// The rule that a limit doesn't change where a rollout ends up. It's here, and not in proved.stet,
-// because its proof looks inside a rollout. The package's users can't call any of it.
+// The rule that a limit doesn't change where a rollout ends up. It's a part of rollout.stet because
+// its proof looks inside a rollout. The package's users can't call any of it.
 part of rollout
 
 type Store = Map<(Text, Int), Reading>

@@ -1,3 +1,4 @@
+// The lemmas that show that a clear gate's run can't be cut in two by late data.
 part of rollout
 
 proof fn clear_is_settled(verdict: GateVerdict, track: Track, schedule: Schedule) {
