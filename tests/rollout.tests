@@ -1,98 +1,9 @@
 // Uses a rollout as a caller does.
-import window_gate {
-  LimitedPoll, Policy, Poll, PollError, Reading, Report, Rollout, RolloutError, Verdict,
-  GateVerdict,
+import window_gate { GateVerdict, Policy, PollError, Reading, Rollout, RolloutError, Verdict }
+import ./helpers {
+  Store, StoreDown, bad, errors, good, largest, new_rollout, poll_asking, poll_store, printed,
+  questions_since, smallest, uptime,
 }
-
-const smallest = Int.min_value()
-const largest = Int.max_value()
-
-const errors = Policy {
-  metric: "error_rate",
-  threshold: :at_most(0.01),
-  min_samples: 100,
-  required_run: 3,
-}
-
-const uptime = Policy {
-  metric: "uptime",
-  threshold: :at_least(99.9),
-  min_samples: 30,
-  required_run: 2,
-}
-
-const good = Reading { value: 0.004, samples: 500 }
-const bad = Reading { value: 0.05, samples: 500 }
-
-// The lookup goes through a port so that the tests can see its questions.
-port Questions {
-  note(metric: Str, window: Int) readonly
-}
-
-data StoreDown { window: Int }
-
-type Store { rows: Map<(Text, Int), Reading> = Map(), down_at: (Text, Int)? = none }
-
-fn Store.put(edit self, policy: Policy, windows: [Int], reading: Reading) {
-  for window in windows { @rows[(policy.metric, window)] = reading }
-}
-
-fn Store.look_up(self, metric: Str, window: Int) -> Reading? {
-  Questions.note(metric, window)
-  key: (Text, Int) = (metric, window)
-  if @down_at == key { fail StoreDown { window } }
-  @rows.get(key)
-}
-
-fn questions_since(earlier: Int) -> List<(Text, Int)> {
-  Questions.note.calls[earlier..].map(call => (call.args.metric, call.args.window))
-}
-
-fn poll_store(edit rollout: Rollout, now: Int, store: Store) -> Poll {
-  rollout.poll(now, (metric, window) => store.look_up(metric, window))
-}
-
-fn limited_poll(edit rollout: Rollout, now: Int, limit: Int?, store: Store) -> LimitedPoll {
-  rollout.poll_with_limit(now, limit, (metric, window) => store.look_up(metric, window))
-}
-
-// Expects each of the policies in turn to have been asked and reported on for these windows.
-fn expect_asked(earlier: Int, reports: [Report], policies: [Policy], windows: [Int]) {
-  expected = policies.flat_map(policy => windows.map(window => (policy, window)))
-  expect reports.map(report => (report.policy, report.window)) == expected
-  expect questions_since(earlier) == expected.map(((policy, window)) => (policy.metric, window))
-}
-
-fn poll_asking(
-  edit rollout: Rollout,
-  now: Int,
-  store: Store,
-  policies: [Policy],
-  windows: [Int],
-) -> Poll {
-  earlier = Questions.note.calls.size
-  poll = poll_store(edit rollout, now, store)
-  expect_asked(earlier, poll.reports, policies, windows)
-  expect poll.verdict == rollout.verdict()
-  poll
-}
-
-fn limited_asking(
-  edit rollout: Rollout,
-  now: Int,
-  limit: Int?,
-  store: Store,
-  policies: [Policy],
-  windows: [Int],
-) -> LimitedPoll {
-  earlier = Questions.note.calls.size
-  poll = limited_poll(edit rollout, now, limit, store)
-  expect_asked(earlier, poll.reports, policies, windows)
-  expect poll.verdict == rollout.verdict()
-  poll
-}
-
-fn printed(verdict: Verdict) -> Text { "{verdict}".replace("\n", " / ") }
 
 test "a rollout with no policies, or a number out of range, is refused" {
   expect Rollout.new([], first: 1, step: 1, wait: 2) fails :no_policies
@@ -111,41 +22,41 @@ test "a refusal says what's wrong" {
 }
 
 test "a gate that opens across a late window waits, and a poll picks up its breach" {
-  var rollout = Rollout.new([errors], first: 1, step: 1, wait: 2), store = Store {}
+  var rollout = new_rollout(), store = Store {}
   store.put(errors, [1, 2, 4], good)
-  first = poll_asking(edit rollout, 4, store, [errors], [1, 2, 3, 4])
+  first = poll_asking(edit rollout, 4, store, [1, 2, 3, 4])
   expect first.reports[3].is_open
   expect printed(first.verdict) == "hold / error_rate: waiting, streak 3 of 3 (awaiting 3)"
 
   store.put(errors, [3], bad)
   store.put(errors, [5], good)
-  second = poll_asking(edit rollout, 5, store, [errors], [3, 4, 5])
+  second = poll_asking(edit rollout, 5, store, [3, 4, 5])
   expect second.reports.map(report => report.reason)
     == [:broke_threshold(bad), :already_counted(good), :advanced(good)]
   expect printed(second.verdict) == "hold / error_rate: closed, streak 2 of 3"
 }
 
 test "a window is given up once its wait is over" {
-  var rollout = Rollout.new([errors], first: 1, step: 1, wait: 2), store = Store {}
+  var rollout = new_rollout(), store = Store {}
   store.put(errors, [1, 2, 4], good)
   _ = poll_store(edit rollout, 4, store)
   expect printed(poll_store(edit rollout, 5, store).verdict)
     == "ready / error_rate: clear, streak 3 of 3 (awaiting 5)"
 
   store.put(errors, [3], bad)
-  expect printed(poll_asking(edit rollout, 6, store, [errors], [4, 5, 6]).verdict)
+  expect printed(poll_asking(edit rollout, 6, store, [4, 5, 6]).verdict)
     == "ready / error_rate: clear, streak 3 of 3 (awaiting 5, 6)"
 }
 
 test "a gap after the run doesn't hold a rollout, until it turns out to be a breach" {
-  var rollout = Rollout.new([errors], first: 1, step: 1, wait: 2), store = Store {}
+  var rollout = new_rollout(), store = Store {}
   store.put(errors, [1, 2, 3, 5], good)
   store.put(errors, [4], Reading { ..bad, samples: 7 })
   expect printed(poll_store(edit rollout, 5, store).verdict)
     == "ready / error_rate: clear, streak 4 of 3 (awaiting 4)"
 
   store.put(errors, [4], bad)
-  expect printed(poll_asking(edit rollout, 5, store, [errors], [4, 5]).verdict)
+  expect printed(poll_asking(edit rollout, 5, store, [4, 5]).verdict)
     == "hold / error_rate: closed, streak 1 of 3"
 }
 
@@ -158,7 +69,7 @@ test "the run may lie before, between or after the gaps, but not across one" {
   ]
 
   for (windows, expected) in cases {
-    var rollout = Rollout.new([errors], first: 1, step: 1, wait: 7), store = Store {}
+    var rollout = new_rollout(wait: 7), store = Store {}
     store.put(errors, windows, good)
     expect printed(poll_store(edit rollout, 7, store).verdict) == expected
   }
@@ -166,10 +77,10 @@ test "the run may lie before, between or after the gaps, but not across one" {
 
 test "a rollout is ready only when every gate is clear" {
   policies = [errors, uptime]
-  var rollout = Rollout.new(policies, first: 1, step: 1, wait: 5), store = Store {}
+  var rollout = new_rollout(policies, wait: 5), store = Store {}
   store.put(errors, [1, 2, 3, 4], good)
   store.put(uptime, [2], Reading { value: 99.0, samples: 60 })
-  first = poll_asking(edit rollout, 4, store, policies, [1, 2, 3, 4])
+  first = poll_asking(edit rollout, 4, store, [1, 2, 3, 4], policies: policies)
   expect "{first.verdict}"
     == "hold\nerror_rate: clear, streak 4 of 3\nuptime: closed, streak 0 of 2 (awaiting 3, 4)"
   expect first.verdict == Verdict {
@@ -192,14 +103,14 @@ test "a rollout is ready only when every gate is clear" {
 test "two policies for one metric each get a gate, and a question" {
   strict = Policy { ..errors, threshold: :at_most(0.001) }
   policies = [errors, strict, errors]
-  var rollout = Rollout.new(policies, first: 1, step: 1, wait: 2), store = Store {}
+  var rollout = new_rollout(policies), store = Store {}
   store.put(errors, [1, 2], good)
-  poll = poll_asking(edit rollout, 2, store, policies, [1, 2])
+  poll = poll_asking(edit rollout, 2, store, [1, 2], policies: policies)
   expect poll.reports.map(report => report.streak) == [1, 2, 0, 0, 1, 2]
 }
 
 test "a poll that fails asks no more, and leaves the gates and windows as they were" {
-  var rollout = Rollout.new([errors, uptime], first: 1, step: 1, wait: 2)
+  var rollout = new_rollout([errors, uptime])
   var store = Store { down_at: ("uptime", 2) }
   store.put(errors, [1, 2, 3], good)
   expect poll_store(edit rollout, 3, store) fails StoreDown { window: 2 }
@@ -211,81 +122,82 @@ test "a poll that fails asks no more, and leaves the gates and windows as they w
     "uptime: closed, streak 0 of 2",
   ]
 
-  poll = poll_asking(edit rollout, 1, store, [errors, uptime], [1])
+  poll = poll_asking(edit rollout, 1, store, [1], policies: [errors, uptime])
   expect poll.reports[0].reason == :advanced(good)
   expect printed(poll.verdict)
     == "hold / error_rate: closed, streak 1 of 3 / uptime: closed, streak 0 of 2 (awaiting 1)"
 }
 
 test "a lookup's failure comes at once, even if every Int has ended" {
-  var rollout = Rollout.new([errors], first: smallest, step: 1, wait: 2)
+  var rollout = new_rollout(first: smallest)
   store = Store { down_at: ("error_rate", smallest + 1) }
   expect poll_store(edit rollout, largest, store) fails StoreDown { .. }
-  expect Questions.note.calls.size == 2
+  expect questions_since(0).size == 2
 }
 
 test "windows are a step apart, and with no wait each is asked about once" {
-  var rollout = Rollout.new([errors], first: 600, step: 300, wait: 0), store = Store {}
+  var rollout = new_rollout(first: 600, step: 300, wait: 0), store = Store {}
   store.put(errors, [600, 900, 1200], good)
-  early = poll_asking(edit rollout, 599, store, [errors], [])
+  early = poll_asking(edit rollout, 599, store, [])
   expect printed(early.verdict) == "hold / error_rate: closed, streak 0 of 3"
-  later = poll_asking(edit rollout, 1250, store, [errors], [600, 900, 1200])
+  later = poll_asking(edit rollout, 1250, store, [600, 900, 1200])
   expect printed(later.verdict) == "ready / error_rate: clear, streak 3 of 3"
-  expect poll_asking(edit rollout, 700, store, [errors], []).verdict == later.verdict
+  expect poll_asking(edit rollout, 700, store, []).verdict == later.verdict
 }
 
 test "the first window, the step and the wait can be any size" {
-  var rollout = Rollout.new([errors], first: smallest, step: largest, wait: largest)
-  poll = poll_asking(edit rollout, largest, Store {}, [errors], [smallest, -1, largest - 1])
+  var rollout = new_rollout(first: smallest, step: largest, wait: largest)
+  poll = poll_asking(edit rollout, largest, Store {}, [smallest, -1, largest - 1])
   awaited = "-9223372036854775808, -1, 9223372036854775806"
   expect printed(poll.verdict) == "hold / error_rate: closed, streak 0 of 3 (awaiting {awaited})"
 }
 
 test "the largest Int can be a window, and none follows it" {
-  var rollout = Rollout.new([errors], first: largest - 1, step: 1, wait: 1)
-  _ = poll_asking(edit rollout, largest, Store {}, [errors], [largest - 1, largest])
-  _ = poll_asking(edit rollout, each(smallest, largest), Store {}, [errors], [largest])
+  var rollout = new_rollout(first: largest - 1, wait: 1)
+  _ = poll_asking(edit rollout, largest, Store {}, [largest - 1, largest])
+  _ = poll_asking(edit rollout, each(smallest, largest), Store {}, [largest])
 }
 
 test "a verdict has one line for each policy, even if a metric's name hasn't" {
-  rollout = Rollout.new([Policy { ..errors, metric: "errors\nready" }], first: 1, step: 1, wait: 2)
+  rollout = new_rollout([Policy { ..errors, metric: "errors\nready" }])
   expect "{rollout.verdict()}" == "hold\nerrors\u{fffd}ready: closed, streak 0 of 3"
 }
 
 test "limited polls catch up a few windows at a time" {
-  var rollout = Rollout.new([errors], first: 1, step: 1, wait: 2), store = Store {}
+  var rollout = new_rollout(), store = Store {}
   store.put(errors, [2, 4], bad)
   store.put(errors, [1, 3, 5, 6, 7], good)
-  expect limited_asking(edit rollout, 7, limit: 3, store, [errors], [1, 2, 3]).has_windows_left
-  expect limited_asking(edit rollout, 7, limit: 3, store, [errors], [4, 5, 6]).has_windows_left
-  last = limited_asking(edit rollout, 7, limit: 3, store, [errors], [6, 7])
-  expect not last.has_windows_left
+  expect poll_asking(edit rollout, 7, store, [1, 2, 3], :limit(3)).verdict.has_windows_left
+  expect poll_asking(edit rollout, 7, store, [4, 5, 6], :limit(3)).verdict.has_windows_left
+  last = poll_asking(edit rollout, 7, store, [6, 7], :limit(3))
+  expect not last.verdict.has_windows_left
   expect printed(last.verdict) == "ready / error_rate: clear, streak 3 of 3"
 }
 
 test "windows that are asked about again don't count toward a limit" {
-  var rollout = Rollout.new([errors], first: 1, step: 1, wait: 2), store = Store {}
+  var rollout = new_rollout(), store = Store {}
   store.put(errors, [1, 2, 4], good)
-  first = limited_asking(edit rollout, 4, limit: 4, store, [errors], [1, 2, 3, 4])
-  expect not first.has_windows_left
+  first = poll_asking(edit rollout, 4, store, [1, 2, 3, 4], :limit(4))
+  expect not first.verdict.has_windows_left
   expect printed(first.verdict) == "hold / error_rate: waiting, streak 3 of 3 (awaiting 3)"
 
   store.put(errors, [3, 5], good)
-  second = limited_asking(edit rollout, 5, limit: 1, store, [errors], [3, 4, 5])
-  expect not second.has_windows_left
+  second = poll_asking(edit rollout, 5, store, [3, 4, 5], :limit(1))
+  expect not second.verdict.has_windows_left
   expect printed(second.verdict) == "ready / error_rate: clear, streak 5 of 3"
 }
 
 test "a limit counts windows, and those that are left go to the next polls, whatever their numbers" {
   policies = [errors, uptime]
-  var rollout = Rollout.new(policies, first: 1, step: 1, wait: 2)
-  expect limited_asking(edit rollout, 5, limit: 2, Store {}, policies, [1, 2]).has_windows_left
-  second = limited_asking(edit rollout, 0, limit: 2, Store {}, policies, [3, 4])
-  expect second.has_windows_left
+  var rollout = new_rollout(policies)
+  first = poll_asking(edit rollout, 5, Store {}, [1, 2], :limit(2), policies)
+  expect first.verdict.has_windows_left
+  second = poll_asking(edit rollout, 0, Store {}, [3, 4], :limit(2), policies)
+  expect second.verdict.has_windows_left
   expect second.verdict.gates.map(gate => gate.awaited) == [[4], [4]]
 
-  last = limited_asking(edit rollout, each(5, 0), limit: none, Store {}, policies, [4, 5])
-  expect not last.has_windows_left
+  last = poll_asking(edit rollout, each(5, 0), Store {}, [4, 5], :limit(none), policies)
+  expect not last.verdict.has_windows_left
   expect "{last.verdict}".lines() == [
     "hold",
     "error_rate: closed, streak 0 of 3 (awaiting 4, 5)",
@@ -294,68 +206,67 @@ test "a limit counts windows, and those that are left go to the next polls, what
 }
 
 test "a failed lookup undoes only its own poll" {
-  var rollout = Rollout.new([errors], first: 1, step: 1, wait: 2)
+  var rollout = new_rollout()
   var store = Store { down_at: ("error_rate", 4) }
   store.put(errors, [1, 2, 5], good)
-  _ = limited_asking(edit rollout, 5, limit: 2, store, [errors], [1, 2])
-  expect limited_poll(edit rollout, 5, limit: 2, store) fails StoreDown { window: 4 }
+  _ = poll_asking(edit rollout, 5, store, [1, 2], :limit(2))
+  expect poll_store(edit rollout, 5, store, :limit(2)) fails StoreDown { window: 4 }
   expect questions_since(2) == [("error_rate", 3), ("error_rate", 4)]
 
   store.down_at = none
-  _ = limited_asking(edit rollout, 5, limit: 2, store, [errors], [3, 4])
-  last = limited_asking(edit rollout, 5, limit: 2, store, [errors], [4, 5])
-  expect not last.has_windows_left
+  _ = poll_asking(edit rollout, 5, store, [3, 4], :limit(2))
+  last = poll_asking(edit rollout, 5, store, [4, 5], :limit(2))
+  expect not last.verdict.has_windows_left
   expect printed(last.verdict) == "hold / error_rate: waiting, streak 3 of 3 (awaiting 4)"
 }
 
 test "a limit below 1 is refused and changes nothing, and any other is accepted" {
-  var rollout = Rollout.new([errors], first: 1, step: 1, wait: 2)
+  var rollout = new_rollout()
   limit = each(0, -1, smallest)
-  expect limited_poll(edit rollout, 9, limit, Store {}) fails PollError.limit_below_one
-  expect Questions.note.calls.is_empty()
+  expect poll_store(edit rollout, 9, Store {}, :limit(limit)) fails PollError.limit_below_one
+  expect questions_since(0).is_empty()
 
-  expect not limited_asking(edit rollout, 0, limit: 1, Store {}, [errors], []).has_windows_left
-  last = limited_asking(edit rollout, 3, limit: largest, Store {}, [errors], [1, 2, 3])
-  expect not last.has_windows_left
+  expect not poll_asking(edit rollout, 0, Store {}, [], :limit(1)).verdict.has_windows_left
+  last = poll_asking(edit rollout, 3, Store {}, [1, 2, 3], :limit(largest))
+  expect not last.verdict.has_windows_left
   expect printed(last.verdict) == "hold / error_rate: closed, streak 0 of 3 (awaiting 2, 3)"
 }
 
 test "a limited poll returns at once, even if every Int has ended" {
-  var rollout = Rollout.new([errors], first: smallest, step: 1, wait: 2)
-  first =
-    limited_asking(edit rollout, largest, limit: 2, Store {}, [errors], [smallest, smallest + 1])
-  second = limited_asking(edit rollout, largest, limit: 1, Store {}, [errors], [smallest + 2])
-  expect first.has_windows_left and second.has_windows_left
+  var rollout = new_rollout(first: smallest)
+  first = poll_asking(edit rollout, largest, Store {}, [smallest, smallest + 1], :limit(2))
+  second = poll_asking(edit rollout, largest, Store {}, [smallest + 2], :limit(1))
+  expect first.verdict.has_windows_left and second.verdict.has_windows_left
 }
 
 test "a rollout holds while windows are left, since one of them may be a breach" {
-  var rollout = Rollout.new([errors], first: 1, step: 1, wait: each(0, 2)), store = Store {}
+  var rollout = new_rollout(wait: each(0, 2)), store = Store {}
   store.put(errors, [1, 2, 3], good)
   store.put(errors, [4], bad)
-  expect printed(limited_poll(edit rollout, 4, limit: 3, store).verdict)
+  expect printed(poll_store(edit rollout, 4, store, :limit(3)).verdict)
     == "hold (windows are left) / error_rate: clear, streak 3 of 3"
   expect not rollout.verdict().is_ready
-  expect printed(limited_poll(edit rollout, 4, limit: 3, store).verdict)
+  expect printed(poll_store(edit rollout, 4, store, :limit(3)).verdict)
     == "hold / error_rate: closed, streak 0 of 3"
 }
 
 test "a ready rollout goes back on hold when a poll leaves windows" {
-  var rollout = Rollout.new([errors], first: 1, step: 1, wait: 2), store = Store {}
+  var rollout = new_rollout(), store = Store {}
   store.put(errors, [1, 2, 3, 4, 5], good)
   expect poll_store(edit rollout, 3, store).verdict.is_ready
-  expect not limited_poll(edit rollout, 5, limit: 1, store).verdict.is_ready
-  expect limited_poll(edit rollout, 5, limit: 1, store).verdict.is_ready
+  expect not poll_store(edit rollout, 5, store, :limit(1)).verdict.is_ready
+  expect poll_store(edit rollout, 5, store, :limit(1)).verdict.is_ready
 }
 
 test "a plain poll takes up all the windows that were left" {
-  var rollout = Rollout.new([errors], first: 1, step: 1, wait: 2), store = Store {}
+  var rollout = new_rollout(), store = Store {}
   store.put(errors, [1, 2, 3, 4, 5], good)
-  _ = limited_poll(edit rollout, 5, limit: 1, store)
-  expect poll_asking(edit rollout, 0, store, [errors], [2, 3, 4, 5]).verdict.is_ready
+  _ = poll_store(edit rollout, 5, store, :limit(1))
+  expect poll_asking(edit rollout, 0, store, [2, 3, 4, 5]).verdict.is_ready
 }
 
 test "a ready rollout holds once a lookup fails, since that poll may have missed a breach" {
-  var rollout = Rollout.new([errors], first: 1, step: 1, wait: 2)
+  var rollout = new_rollout()
   var store = Store { down_at: ("error_rate", 5) }
   store.put(errors, [1, 2, 3, 5], good)
   store.put(errors, [4], bad)
@@ -366,48 +277,48 @@ test "a ready rollout holds once a lookup fails, since that poll may have missed
     == "hold (the last poll failed) / error_rate: clear, streak 3 of 3"
 
   store.down_at = none
-  expect printed(poll_asking(edit rollout, 5, store, [errors], [2, 3, 4, 5]).verdict)
+  expect printed(poll_asking(edit rollout, 5, store, [2, 3, 4, 5]).verdict)
     == "hold / error_rate: closed, streak 1 of 3"
 }
 
 test "a refused limit neither starts that hold nor ends it, and a poll that succeeds ends it" {
-  var rollout = Rollout.new([errors], first: 1, step: 1, wait: 2), store = Store {}
+  var rollout = new_rollout(), store = Store {}
   store.put(errors, List.filled_by(9, at => at + 1), good)
   expect poll_store(edit rollout, 3, store).verdict.is_ready
-  expect limited_poll(edit rollout, 9, limit: 0, store) fails PollError.limit_below_one
+  expect poll_store(edit rollout, 9, store, :limit(0)) fails PollError.limit_below_one
   expect rollout.verdict().is_ready
 
   store.down_at = ("error_rate", 2)
   expect poll_store(edit rollout, 9, store) fails StoreDown { window: 2 }
   held = rollout.verdict()
   expect printed(held) == "hold (the last poll failed) / error_rate: clear, streak 3 of 3"
-  expect limited_poll(edit rollout, 9, limit: 0, store) fails PollError.limit_below_one
+  expect poll_store(edit rollout, 9, store, :limit(0)) fails PollError.limit_below_one
   expect rollout.verdict() == held
 
   store.down_at = none
-  expect printed(poll_asking(edit rollout, 4, store, [errors], [2, 3, 4]).verdict)
+  expect printed(poll_asking(edit rollout, 4, store, [2, 3, 4]).verdict)
     == "ready / error_rate: clear, streak 4 of 3"
 }
 
 test "a poll of any number ends that hold, even one that has nothing to ask" {
-  var rollout = Rollout.new([errors], first: 1, step: 1, wait: 0)
+  var rollout = new_rollout(wait: 0)
   var store = Store { down_at: ("error_rate", 4) }
   store.put(errors, [1, 2, 3], good)
   ready = poll_store(edit rollout, 3, store).verdict
-  expect limited_poll(edit rollout, 4, limit: each(none, 1), store) fails StoreDown { window: 4 }
+  expect poll_store(edit rollout, 4, store, :limit(each(none, 1))) fails StoreDown { window: 4 }
   expect ready.is_ready and not rollout.verdict().is_ready
-  expect poll_asking(edit rollout, each(smallest, 3), store, [errors], []).verdict == ready
+  expect poll_asking(edit rollout, each(smallest, 3), store, []).verdict == ready
 }
 
 test "a window that's numbered by its end time isn't asked about while it's running" {
-  var rollout = Rollout.new([errors], first: 60, step: 60, wait: 0), store = Store {}
+  var rollout = new_rollout(first: 60, step: 60, wait: 0), store = Store {}
   store.put(errors, [60, 120, 180], good)
-  _ = poll_asking(edit rollout, 1, store, [errors], [])
-  _ = poll_asking(edit rollout, 61, store, [errors], [60])
-  _ = poll_asking(edit rollout, 121, store, [errors], [120])
-  expect printed(poll_asking(edit rollout, 179, store, [errors], []).verdict)
+  _ = poll_asking(edit rollout, 1, store, [])
+  _ = poll_asking(edit rollout, 61, store, [60])
+  _ = poll_asking(edit rollout, 121, store, [120])
+  expect printed(poll_asking(edit rollout, 179, store, []).verdict)
     == "hold / error_rate: closed, streak 2 of 3"
-  expect printed(poll_asking(edit rollout, 180, store, [errors], [180]).verdict)
+  expect printed(poll_asking(edit rollout, 180, store, [180]).verdict)
     == "ready / error_rate: clear, streak 3 of 3"
 }
 
@@ -417,7 +328,7 @@ test "so windows that start well and finish bad never count, whenever the polls 
   started_at: Seconds,
   pauses: List<Seconds>,
 ) {
-  var rollout = Rollout.new([errors], first: started_at + 60, step: 60, wait: each(0, 2))
+  var rollout = new_rollout(first: started_at + 60, step: 60, wait: each(0, 2))
   var now = Int(started_at)
   for pause in pauses {
     now += pause
@@ -427,7 +338,7 @@ test "so windows that start well and finish bad never count, whenever the polls 
 }
 
 test "a window that has no data until it's complete holds the release, and is then judged whole" {
-  var rollout = Rollout.new([errors], first: 1, step: 1, wait: 2), store = Store {}
+  var rollout = new_rollout(), store = Store {}
   store.put(errors, [1, 2], good)
   expect printed(poll_store(edit rollout, 3, store).verdict)
     == "hold / error_rate: closed, streak 2 of 3 (awaiting 3)"
@@ -438,88 +349,88 @@ test "a window that has no data until it's complete holds the release, and is th
 }
 
 test "a hold says whether the last poll failed, and whether windows are left" {
-  var rollout = Rollout.new([errors], first: 1, step: 1, wait: 2)
+  var rollout = new_rollout()
   var store = Store { down_at: ("error_rate", 4) }
   store.put(errors, [1, 2, 3, 4, 5], good)
-  expect printed(limited_poll(edit rollout, 5, limit: 3, store).verdict)
+  expect printed(poll_store(edit rollout, 5, store, :limit(3)).verdict)
     == "hold (windows are left) / error_rate: clear, streak 3 of 3"
-  expect limited_poll(edit rollout, 5, limit: 3, store) fails StoreDown { window: 4 }
+  expect poll_store(edit rollout, 5, store, :limit(3)) fails StoreDown { window: 4 }
   expect printed(rollout.verdict())
     == "hold (the last poll failed, windows are left) / error_rate: clear, streak 3 of 3"
 
   store.down_at = none
-  expect printed(limited_asking(edit rollout, 5, limit: 1, store, [errors], [4]).verdict)
+  expect printed(poll_asking(edit rollout, 5, store, [4], :limit(1)).verdict)
     == "hold (windows are left) / error_rate: clear, streak 4 of 3"
-  expect printed(limited_asking(edit rollout, 5, limit: 1, store, [errors], [4, 5]).verdict)
+  expect printed(poll_asking(edit rollout, 5, store, [4, 5], :limit(1)).verdict)
     == "ready / error_rate: clear, streak 5 of 3"
 }
 
 test "it says so even if a gate is closed" {
-  var rollout = Rollout.new([errors], first: 1, step: 1, wait: 2)
+  var rollout = new_rollout()
   down = Store { down_at: ("error_rate", 1) }
   expect poll_store(edit rollout, 5, down) fails StoreDown { window: 1 }
   expect printed(rollout.verdict())
     == "hold (the last poll failed) / error_rate: closed, streak 0 of 3"
-  expect printed(limited_poll(edit rollout, 5, limit: 2, Store {}).verdict)
+  expect printed(poll_store(edit rollout, 5, Store {}, :limit(2)).verdict)
     == "hold (windows are left) / error_rate: closed, streak 0 of 3"
 }
 
 test "a rollout whose limit can't keep up says why it's held" {
-  var rollout = Rollout.new([errors], first: 1, step: 1, wait: 2)
+  var rollout = new_rollout()
   for number in 1..=30 { _ = rollout.poll_with_limit(2 * number, 1, (_, _) => good) }
   expect printed(rollout.verdict()) == "hold (windows are left) / error_rate: clear, streak 30 of 3"
 }
 
 test "after a restart, a rollout that held can be ready, if the store has lost a breach" {
-  var rollout = Rollout.new([errors], first: 1, step: 1, wait: 2), store = Store {}
+  var rollout = new_rollout(), store = Store {}
   store.put(errors, [1, 2, 3], good)
   store.put(errors, [4], bad)
   held = poll_store(edit rollout, 4, store).verdict
   expect printed(held) == "hold / error_rate: closed, streak 0 of 3"
 
   store.rows.swap_remove((errors.metric, 4))
-  expect poll_asking(edit rollout, 4, store, [errors], [3, 4]).verdict == held
+  expect poll_asking(edit rollout, 4, store, [3, 4]).verdict == held
 
-  var restarted = Rollout.new([errors], first: 1, step: 1, wait: 2)
+  var restarted = new_rollout()
   expect printed(poll_store(edit restarted, 4, store).verdict)
     == "ready / error_rate: clear, streak 3 of 3 (awaiting 4)"
 }
 
 test "one `now` that's too high gives up windows that haven't happened, and misses their breaches" {
-  var rollout = Rollout.new([errors], first: 1, step: 1, wait: 2), store = Store {}
+  var rollout = new_rollout(), store = Store {}
   store.put(errors, [1, 2, 3], good)
   ready = poll_store(edit rollout, 1000, store).verdict
   expect printed(ready) == "ready / error_rate: clear, streak 3 of 3 (awaiting 999, 1000)"
 
   store.put(errors, [4, 5, 6, 7, 8, 9, 10], bad)
-  expect poll_asking(edit rollout, 10, store, [errors], [999, 1000]).verdict == ready
+  expect poll_asking(edit rollout, 10, store, [999, 1000]).verdict == ready
 }
 
 test "with the largest wait, each limited poll asks again about every earlier window" {
-  var rollout = Rollout.new([errors], first: 1, step: 1, wait: largest), store = Store {}
+  var rollout = new_rollout(wait: largest), store = Store {}
   store.put(errors, [1, 2, 3, 4], good)
-  _ = limited_asking(edit rollout, 4, limit: 1, store, [errors], [1])
-  _ = limited_asking(edit rollout, 4, limit: 1, store, [errors], [1, 2])
-  expect printed(limited_asking(edit rollout, 4, limit: 1, store, [errors], [1, 2, 3]).verdict)
+  _ = poll_asking(edit rollout, 4, store, [1], :limit(1))
+  _ = poll_asking(edit rollout, 4, store, [1, 2], :limit(1))
+  expect printed(poll_asking(edit rollout, 4, store, [1, 2, 3], :limit(1)).verdict)
     == "hold (windows are left) / error_rate: clear, streak 3 of 3"
-  expect printed(limited_asking(edit rollout, 4, limit: 1, store, [errors], [1, 2, 3, 4]).verdict)
+  expect printed(poll_asking(edit rollout, 4, store, [1, 2, 3, 4], :limit(1)).verdict)
     == "ready / error_rate: clear, streak 4 of 3"
 }
 
 test "a gap before the run doesn't hold a rollout, even if it turns out to be a breach" {
-  var rollout = Rollout.new([errors], first: 1, step: 1, wait: 5), store = Store {}
+  var rollout = new_rollout(wait: 5), store = Store {}
   store.put(errors, [2, 3, 4], good)
   expect printed(poll_store(edit rollout, 4, store).verdict)
     == "ready / error_rate: clear, streak 3 of 3 (awaiting 1)"
 
   store.put(errors, [1], bad)
-  poll = poll_asking(edit rollout, 4, store, [errors], [1, 2, 3, 4])
+  poll = poll_asking(edit rollout, 4, store, [1, 2, 3, 4])
   expect poll.reports[0].reason == :broke_threshold(bad)
   expect printed(poll.verdict) == "ready / error_rate: clear, streak 3 of 3"
 }
 
 test "infinity can make a rollout ready, and NaN puts it on hold" {
-  var rollout = Rollout.new([uptime], first: 1, step: 1, wait: 2), store = Store {}
+  var rollout = new_rollout([uptime]), store = Store {}
   store.put(uptime, [1, 2], Reading { value: F64.infinity(), samples: 60 })
   store.put(uptime, [3], Reading { value: 0.0 / 0.0, samples: 60 })
   expect printed(poll_store(edit rollout, 2, store).verdict)
