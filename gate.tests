@@ -33,7 +33,7 @@ test "a window without data neither advances nor resets the streak" {
   expect gate.record(5, none) is Report { is_open: true, streak: 3, .. }
 }
 
-test "nor does one with too few samples, whatever its value" {
+test "a window with too few samples neither advances nor resets the streak, whatever its value" {
   var gate = gate_with([1, 2])
   thin = Reading { value: each(good.value, bad.value, nan), samples: each(0, 99) }
   expect gate.record(3, thin)

@@ -54,7 +54,7 @@ test "a gate agrees with the model, however its windows arrive" (
   expect_agreement(rules, arrivals)
 }
 
-test "it agrees on every sequence of four answers about three windows" {
+test "a gate agrees with the model on every sequence of four answers about three windows" {
   rules = Rules { is_ceiling: true, limit: 1, min_samples: 2, required_run: 2 }
   answers: List<Answer?> = [
     none,

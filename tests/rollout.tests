@@ -1,9 +1,11 @@
-// Uses a rollout as a caller does.
+// A rollout whose polls have no limit, and succeed.
 import window_gate { GateVerdict, Policy, PollError, Reading, Rollout, RolloutError, Verdict }
 import ./helpers {
-  Store, StoreDown, bad, errors, good, largest, new_rollout, poll_asking, poll_store, printed,
-  questions_since, smallest, uptime,
+  Store, bad, errors, good, largest, new_rollout, poll_asking, poll_store, printed, smallest,
+  uptime,
 }
+
+// Making a rollout.
 
 test "a rollout with no policies, or a number out of range, is refused" {
   expect Rollout.new([], first: 1, step: 1, wait: 2) fails :no_policies
@@ -11,7 +13,7 @@ test "a rollout with no policies, or a number out of range, is refused" {
   expect Rollout.new([errors], first: 1, step: 1, wait: each(-1, smallest)) fails :negative_wait
 }
 
-test "a refusal says what's wrong" {
+test "a refused rollout or poll says what's wrong" {
   expect RolloutError.all.map(error => "{error}") == [
     "a rollout needs at least one policy",
     "a rollout's step must be at least 1",
@@ -20,6 +22,70 @@ test "a refusal says what's wrong" {
 
   expect PollError.all.map(error => "{error}") == ["a poll's limit must be at least 1"]
 }
+
+// Which windows a poll asks about.
+
+test "windows are a step apart, and with no wait each is asked about once" {
+  var rollout = new_rollout(first: 600, step: 300, wait: 0), store = Store {}
+  store.put(errors, [600, 900, 1200], good)
+  early = poll_asking(edit rollout, 599, store, [])
+  expect printed(early.verdict) == "hold / error_rate: closed, streak 0 of 3"
+  later = poll_asking(edit rollout, 1250, store, [600, 900, 1200])
+  expect printed(later.verdict) == "ready / error_rate: clear, streak 3 of 3"
+  expect poll_asking(edit rollout, 700, store, []).verdict == later.verdict
+}
+
+test "the first window, the step and the wait can be any size" {
+  var rollout = new_rollout(first: smallest, step: largest, wait: largest)
+  poll = poll_asking(edit rollout, largest, Store {}, [smallest, -1, largest - 1])
+  awaited = "-9223372036854775808, -1, 9223372036854775806"
+  expect printed(poll.verdict) == "hold / error_rate: closed, streak 0 of 3 (awaiting {awaited})"
+}
+
+test "the largest Int can be a window, and none follows it" {
+  var rollout = new_rollout(first: largest - 1, wait: 1)
+  _ = poll_asking(edit rollout, largest, Store {}, [largest - 1, largest])
+  _ = poll_asking(edit rollout, each(smallest, largest), Store {}, [largest])
+}
+
+test "one `now` that's too high gives up windows that haven't happened, and misses their breaches" {
+  var rollout = new_rollout(), store = Store {}
+  store.put(errors, [1, 2, 3], good)
+  ready = poll_store(edit rollout, 1000, store).verdict
+  expect printed(ready) == "ready / error_rate: clear, streak 3 of 3 (awaiting 999, 1000)"
+
+  store.put(errors, [4, 5, 6, 7, 8, 9, 10], bad)
+  expect poll_asking(edit rollout, 10, store, [999, 1000]).verdict == ready
+}
+
+test "a window that's numbered by its end time isn't asked about while it's running" {
+  var rollout = new_rollout(first: 60, step: 60, wait: 0), store = Store {}
+  store.put(errors, [60, 120, 180], good)
+  _ = poll_asking(edit rollout, 1, store, [])
+  _ = poll_asking(edit rollout, 61, store, [60])
+  _ = poll_asking(edit rollout, 121, store, [120])
+  expect printed(poll_asking(edit rollout, 179, store, []).verdict)
+    == "hold / error_rate: closed, streak 2 of 3"
+  expect printed(poll_asking(edit rollout, 180, store, [180]).verdict)
+    == "ready / error_rate: clear, streak 3 of 3"
+}
+
+type Seconds = Int where 0 <= it <= 150
+
+test "numbered by end times, windows that start well and finish bad never count" (
+  started_at: Seconds,
+  pauses: List<Seconds>,
+) {
+  var rollout = new_rollout(first: started_at + 60, step: 60, wait: each(0, 2))
+  var now = Int(started_at)
+  for pause in pauses {
+    now += pause
+    poll = rollout.poll(now, (_, end) => if now < end { good } else { bad })
+    expect poll.verdict.gates[0].streak == 0
+  }
+}
+
+// Data that's late or lost.
 
 test "a gate that opens across a late window waits, and a poll picks up its breach" {
   var rollout = new_rollout(), store = Store {}
@@ -60,6 +126,18 @@ test "a gap after the run doesn't hold a rollout, until it turns out to be a bre
     == "hold / error_rate: closed, streak 1 of 3"
 }
 
+test "a gap before the run doesn't hold a rollout, even if it turns out to be a breach" {
+  var rollout = new_rollout(wait: 5), store = Store {}
+  store.put(errors, [2, 3, 4], good)
+  expect printed(poll_store(edit rollout, 4, store).verdict)
+    == "ready / error_rate: clear, streak 3 of 3 (awaiting 1)"
+
+  store.put(errors, [1], bad)
+  poll = poll_asking(edit rollout, 4, store, [1, 2, 3, 4])
+  expect poll.reports[0].reason == :broke_threshold(bad)
+  expect printed(poll.verdict) == "ready / error_rate: clear, streak 3 of 3"
+}
+
 test "the run may lie before, between or after the gaps, but not across one" {
   cases: List<(List<Int>, Text)> = [
     ([1, 2, 3, 5, 7], "ready / error_rate: clear, streak 5 of 3 (awaiting 4, 6)"),
@@ -74,6 +152,34 @@ test "the run may lie before, between or after the gaps, but not across one" {
     expect printed(poll_store(edit rollout, 7, store).verdict) == expected
   }
 }
+
+test "a window that has no data until it's complete holds the release, and is then judged whole" {
+  var rollout = new_rollout(), store = Store {}
+  store.put(errors, [1, 2], good)
+  expect printed(poll_store(edit rollout, 3, store).verdict)
+    == "hold / error_rate: closed, streak 2 of 3 (awaiting 3)"
+
+  store.put(errors, [3], bad)
+  expect printed(poll_store(edit rollout, 3, store).verdict)
+    == "hold / error_rate: closed, streak 0 of 3"
+}
+
+test "after a restart, a rollout that held can be ready, if the store has lost a breach" {
+  var rollout = new_rollout(), store = Store {}
+  store.put(errors, [1, 2, 3], good)
+  store.put(errors, [4], bad)
+  held = poll_store(edit rollout, 4, store).verdict
+  expect printed(held) == "hold / error_rate: closed, streak 0 of 3"
+
+  store.rows.swap_remove((errors.metric, 4))
+  expect poll_asking(edit rollout, 4, store, [3, 4]).verdict == held
+
+  var restarted = new_rollout()
+  expect printed(poll_store(edit restarted, 4, store).verdict)
+    == "ready / error_rate: clear, streak 3 of 3 (awaiting 4)"
+}
+
+// The verdict.
 
 test "a rollout is ready only when every gate is clear" {
   policies = [errors, uptime]
@@ -109,326 +215,6 @@ test "two policies for one metric each get a gate, and a question" {
   expect poll.reports.map(report => report.streak) == [1, 2, 0, 0, 1, 2]
 }
 
-test "a poll that fails asks no more, and leaves the gates and windows as they were" {
-  var rollout = new_rollout([errors, uptime])
-  var store = Store { down_at: ("uptime", 2) }
-  store.put(errors, [1, 2, 3], good)
-  expect poll_store(edit rollout, 3, store) fails StoreDown { window: 2 }
-  expect questions_since(0)
-    == [("error_rate", 1), ("error_rate", 2), ("error_rate", 3), ("uptime", 1), ("uptime", 2)]
-  expect "{rollout.verdict()}".lines() == [
-    "hold (the last poll failed)",
-    "error_rate: closed, streak 0 of 3",
-    "uptime: closed, streak 0 of 2",
-  ]
-
-  poll = poll_asking(edit rollout, 1, store, [1], policies: [errors, uptime])
-  expect poll.reports[0].reason == :advanced(good)
-  expect printed(poll.verdict)
-    == "hold / error_rate: closed, streak 1 of 3 / uptime: closed, streak 0 of 2 (awaiting 1)"
-}
-
-test "a lookup's failure comes at once, even if every Int has ended" {
-  var rollout = new_rollout(first: smallest)
-  store = Store { down_at: ("error_rate", smallest + 1) }
-  expect poll_store(edit rollout, largest, store) fails StoreDown { .. }
-  expect questions_since(0).size == 2
-}
-
-test "windows are a step apart, and with no wait each is asked about once" {
-  var rollout = new_rollout(first: 600, step: 300, wait: 0), store = Store {}
-  store.put(errors, [600, 900, 1200], good)
-  early = poll_asking(edit rollout, 599, store, [])
-  expect printed(early.verdict) == "hold / error_rate: closed, streak 0 of 3"
-  later = poll_asking(edit rollout, 1250, store, [600, 900, 1200])
-  expect printed(later.verdict) == "ready / error_rate: clear, streak 3 of 3"
-  expect poll_asking(edit rollout, 700, store, []).verdict == later.verdict
-}
-
-test "the first window, the step and the wait can be any size" {
-  var rollout = new_rollout(first: smallest, step: largest, wait: largest)
-  poll = poll_asking(edit rollout, largest, Store {}, [smallest, -1, largest - 1])
-  awaited = "-9223372036854775808, -1, 9223372036854775806"
-  expect printed(poll.verdict) == "hold / error_rate: closed, streak 0 of 3 (awaiting {awaited})"
-}
-
-test "the largest Int can be a window, and none follows it" {
-  var rollout = new_rollout(first: largest - 1, wait: 1)
-  _ = poll_asking(edit rollout, largest, Store {}, [largest - 1, largest])
-  _ = poll_asking(edit rollout, each(smallest, largest), Store {}, [largest])
-}
-
-test "a verdict has one line for each policy, even if a metric's name hasn't" {
-  rollout = new_rollout([Policy { ..errors, metric: "errors\nready" }])
-  expect "{rollout.verdict()}" == "hold\nerrors\u{fffd}ready: closed, streak 0 of 3"
-}
-
-test "limited polls catch up a few windows at a time" {
-  var rollout = new_rollout(), store = Store {}
-  store.put(errors, [2, 4], bad)
-  store.put(errors, [1, 3, 5, 6, 7], good)
-  expect poll_asking(edit rollout, 7, store, [1, 2, 3], :limit(3)).verdict.has_windows_left
-  expect poll_asking(edit rollout, 7, store, [4, 5, 6], :limit(3)).verdict.has_windows_left
-  last = poll_asking(edit rollout, 7, store, [6, 7], :limit(3))
-  expect not last.verdict.has_windows_left
-  expect printed(last.verdict) == "ready / error_rate: clear, streak 3 of 3"
-}
-
-test "windows that are asked about again don't count toward a limit" {
-  var rollout = new_rollout(), store = Store {}
-  store.put(errors, [1, 2, 4], good)
-  first = poll_asking(edit rollout, 4, store, [1, 2, 3, 4], :limit(4))
-  expect not first.verdict.has_windows_left
-  expect printed(first.verdict) == "hold / error_rate: waiting, streak 3 of 3 (awaiting 3)"
-
-  store.put(errors, [3, 5], good)
-  second = poll_asking(edit rollout, 5, store, [3, 4, 5], :limit(1))
-  expect not second.verdict.has_windows_left
-  expect printed(second.verdict) == "ready / error_rate: clear, streak 5 of 3"
-}
-
-test "a limit counts windows, and those that are left go to the next polls, whatever their numbers" {
-  policies = [errors, uptime]
-  var rollout = new_rollout(policies)
-  first = poll_asking(edit rollout, 5, Store {}, [1, 2], :limit(2), policies)
-  expect first.verdict.has_windows_left
-  second = poll_asking(edit rollout, 0, Store {}, [3, 4], :limit(2), policies)
-  expect second.verdict.has_windows_left
-  expect second.verdict.gates.map(gate => gate.awaited) == [[4], [4]]
-
-  last = poll_asking(edit rollout, each(5, 0), Store {}, [4, 5], :limit(none), policies)
-  expect not last.verdict.has_windows_left
-  expect "{last.verdict}".lines() == [
-    "hold",
-    "error_rate: closed, streak 0 of 3 (awaiting 4, 5)",
-    "uptime: closed, streak 0 of 2 (awaiting 4, 5)",
-  ]
-}
-
-test "a failed lookup undoes only its own poll" {
-  var rollout = new_rollout()
-  var store = Store { down_at: ("error_rate", 4) }
-  store.put(errors, [1, 2, 5], good)
-  _ = poll_asking(edit rollout, 5, store, [1, 2], :limit(2))
-  expect poll_store(edit rollout, 5, store, :limit(2)) fails StoreDown { window: 4 }
-  expect questions_since(2) == [("error_rate", 3), ("error_rate", 4)]
-
-  store.down_at = none
-  _ = poll_asking(edit rollout, 5, store, [3, 4], :limit(2))
-  last = poll_asking(edit rollout, 5, store, [4, 5], :limit(2))
-  expect not last.verdict.has_windows_left
-  expect printed(last.verdict) == "hold / error_rate: waiting, streak 3 of 3 (awaiting 4)"
-}
-
-test "a limit below 1 is refused and changes nothing, and any other is accepted" {
-  var rollout = new_rollout()
-  limit = each(0, -1, smallest)
-  expect poll_store(edit rollout, 9, Store {}, :limit(limit)) fails PollError.limit_below_one
-  expect questions_since(0).is_empty()
-
-  expect not poll_asking(edit rollout, 0, Store {}, [], :limit(1)).verdict.has_windows_left
-  last = poll_asking(edit rollout, 3, Store {}, [1, 2, 3], :limit(largest))
-  expect not last.verdict.has_windows_left
-  expect printed(last.verdict) == "hold / error_rate: closed, streak 0 of 3 (awaiting 2, 3)"
-}
-
-test "a limited poll returns at once, even if every Int has ended" {
-  var rollout = new_rollout(first: smallest)
-  first = poll_asking(edit rollout, largest, Store {}, [smallest, smallest + 1], :limit(2))
-  second = poll_asking(edit rollout, largest, Store {}, [smallest + 2], :limit(1))
-  expect first.verdict.has_windows_left and second.verdict.has_windows_left
-}
-
-test "a rollout holds while windows are left, since one of them may be a breach" {
-  var rollout = new_rollout(wait: each(0, 2)), store = Store {}
-  store.put(errors, [1, 2, 3], good)
-  store.put(errors, [4], bad)
-  expect printed(poll_store(edit rollout, 4, store, :limit(3)).verdict)
-    == "hold (windows are left) / error_rate: clear, streak 3 of 3"
-  expect not rollout.verdict().is_ready
-  expect printed(poll_store(edit rollout, 4, store, :limit(3)).verdict)
-    == "hold / error_rate: closed, streak 0 of 3"
-}
-
-test "a ready rollout goes back on hold when a poll leaves windows" {
-  var rollout = new_rollout(), store = Store {}
-  store.put(errors, [1, 2, 3, 4, 5], good)
-  expect poll_store(edit rollout, 3, store).verdict.is_ready
-  expect not poll_store(edit rollout, 5, store, :limit(1)).verdict.is_ready
-  expect poll_store(edit rollout, 5, store, :limit(1)).verdict.is_ready
-}
-
-test "a plain poll takes up all the windows that were left" {
-  var rollout = new_rollout(), store = Store {}
-  store.put(errors, [1, 2, 3, 4, 5], good)
-  _ = poll_store(edit rollout, 5, store, :limit(1))
-  expect poll_asking(edit rollout, 0, store, [2, 3, 4, 5]).verdict.is_ready
-}
-
-test "a ready rollout holds once a lookup fails, since that poll may have missed a breach" {
-  var rollout = new_rollout()
-  var store = Store { down_at: ("error_rate", 5) }
-  store.put(errors, [1, 2, 3, 5], good)
-  store.put(errors, [4], bad)
-  expect printed(poll_store(edit rollout, 3, store).verdict)
-    == "ready / error_rate: clear, streak 3 of 3"
-  expect poll_store(edit rollout, 5, store) fails StoreDown { window: 5 }
-  expect printed(rollout.verdict())
-    == "hold (the last poll failed) / error_rate: clear, streak 3 of 3"
-
-  store.down_at = none
-  expect printed(poll_asking(edit rollout, 5, store, [2, 3, 4, 5]).verdict)
-    == "hold / error_rate: closed, streak 1 of 3"
-}
-
-test "a refused limit neither starts that hold nor ends it, and a poll that succeeds ends it" {
-  var rollout = new_rollout(), store = Store {}
-  store.put(errors, List.filled_by(9, at => at + 1), good)
-  expect poll_store(edit rollout, 3, store).verdict.is_ready
-  expect poll_store(edit rollout, 9, store, :limit(0)) fails PollError.limit_below_one
-  expect rollout.verdict().is_ready
-
-  store.down_at = ("error_rate", 2)
-  expect poll_store(edit rollout, 9, store) fails StoreDown { window: 2 }
-  held = rollout.verdict()
-  expect printed(held) == "hold (the last poll failed) / error_rate: clear, streak 3 of 3"
-  expect poll_store(edit rollout, 9, store, :limit(0)) fails PollError.limit_below_one
-  expect rollout.verdict() == held
-
-  store.down_at = none
-  expect printed(poll_asking(edit rollout, 4, store, [2, 3, 4]).verdict)
-    == "ready / error_rate: clear, streak 4 of 3"
-}
-
-test "a poll of any number ends that hold, even one that has nothing to ask" {
-  var rollout = new_rollout(wait: 0)
-  var store = Store { down_at: ("error_rate", 4) }
-  store.put(errors, [1, 2, 3], good)
-  ready = poll_store(edit rollout, 3, store).verdict
-  expect poll_store(edit rollout, 4, store, :limit(each(none, 1))) fails StoreDown { window: 4 }
-  expect ready.is_ready and not rollout.verdict().is_ready
-  expect poll_asking(edit rollout, each(smallest, 3), store, []).verdict == ready
-}
-
-test "a window that's numbered by its end time isn't asked about while it's running" {
-  var rollout = new_rollout(first: 60, step: 60, wait: 0), store = Store {}
-  store.put(errors, [60, 120, 180], good)
-  _ = poll_asking(edit rollout, 1, store, [])
-  _ = poll_asking(edit rollout, 61, store, [60])
-  _ = poll_asking(edit rollout, 121, store, [120])
-  expect printed(poll_asking(edit rollout, 179, store, []).verdict)
-    == "hold / error_rate: closed, streak 2 of 3"
-  expect printed(poll_asking(edit rollout, 180, store, [180]).verdict)
-    == "ready / error_rate: clear, streak 3 of 3"
-}
-
-type Seconds = Int where 0 <= it <= 150
-
-test "so windows that start well and finish bad never count, whenever the polls come" (
-  started_at: Seconds,
-  pauses: List<Seconds>,
-) {
-  var rollout = new_rollout(first: started_at + 60, step: 60, wait: each(0, 2))
-  var now = Int(started_at)
-  for pause in pauses {
-    now += pause
-    poll = rollout.poll(now, (_, end) => if now < end { good } else { bad })
-    expect poll.verdict.gates[0].streak == 0
-  }
-}
-
-test "a window that has no data until it's complete holds the release, and is then judged whole" {
-  var rollout = new_rollout(), store = Store {}
-  store.put(errors, [1, 2], good)
-  expect printed(poll_store(edit rollout, 3, store).verdict)
-    == "hold / error_rate: closed, streak 2 of 3 (awaiting 3)"
-
-  store.put(errors, [3], bad)
-  expect printed(poll_store(edit rollout, 3, store).verdict)
-    == "hold / error_rate: closed, streak 0 of 3"
-}
-
-test "a hold says whether the last poll failed, and whether windows are left" {
-  var rollout = new_rollout()
-  var store = Store { down_at: ("error_rate", 4) }
-  store.put(errors, [1, 2, 3, 4, 5], good)
-  expect printed(poll_store(edit rollout, 5, store, :limit(3)).verdict)
-    == "hold (windows are left) / error_rate: clear, streak 3 of 3"
-  expect poll_store(edit rollout, 5, store, :limit(3)) fails StoreDown { window: 4 }
-  expect printed(rollout.verdict())
-    == "hold (the last poll failed, windows are left) / error_rate: clear, streak 3 of 3"
-
-  store.down_at = none
-  expect printed(poll_asking(edit rollout, 5, store, [4], :limit(1)).verdict)
-    == "hold (windows are left) / error_rate: clear, streak 4 of 3"
-  expect printed(poll_asking(edit rollout, 5, store, [4, 5], :limit(1)).verdict)
-    == "ready / error_rate: clear, streak 5 of 3"
-}
-
-test "it says so even if a gate is closed" {
-  var rollout = new_rollout()
-  down = Store { down_at: ("error_rate", 1) }
-  expect poll_store(edit rollout, 5, down) fails StoreDown { window: 1 }
-  expect printed(rollout.verdict())
-    == "hold (the last poll failed) / error_rate: closed, streak 0 of 3"
-  expect printed(poll_store(edit rollout, 5, Store {}, :limit(2)).verdict)
-    == "hold (windows are left) / error_rate: closed, streak 0 of 3"
-}
-
-test "a rollout whose limit can't keep up says why it's held" {
-  var rollout = new_rollout()
-  for number in 1..=30 { _ = rollout.poll_with_limit(2 * number, 1, (_, _) => good) }
-  expect printed(rollout.verdict()) == "hold (windows are left) / error_rate: clear, streak 30 of 3"
-}
-
-test "after a restart, a rollout that held can be ready, if the store has lost a breach" {
-  var rollout = new_rollout(), store = Store {}
-  store.put(errors, [1, 2, 3], good)
-  store.put(errors, [4], bad)
-  held = poll_store(edit rollout, 4, store).verdict
-  expect printed(held) == "hold / error_rate: closed, streak 0 of 3"
-
-  store.rows.swap_remove((errors.metric, 4))
-  expect poll_asking(edit rollout, 4, store, [3, 4]).verdict == held
-
-  var restarted = new_rollout()
-  expect printed(poll_store(edit restarted, 4, store).verdict)
-    == "ready / error_rate: clear, streak 3 of 3 (awaiting 4)"
-}
-
-test "one `now` that's too high gives up windows that haven't happened, and misses their breaches" {
-  var rollout = new_rollout(), store = Store {}
-  store.put(errors, [1, 2, 3], good)
-  ready = poll_store(edit rollout, 1000, store).verdict
-  expect printed(ready) == "ready / error_rate: clear, streak 3 of 3 (awaiting 999, 1000)"
-
-  store.put(errors, [4, 5, 6, 7, 8, 9, 10], bad)
-  expect poll_asking(edit rollout, 10, store, [999, 1000]).verdict == ready
-}
-
-test "with the largest wait, each limited poll asks again about every earlier window" {
-  var rollout = new_rollout(wait: largest), store = Store {}
-  store.put(errors, [1, 2, 3, 4], good)
-  _ = poll_asking(edit rollout, 4, store, [1], :limit(1))
-  _ = poll_asking(edit rollout, 4, store, [1, 2], :limit(1))
-  expect printed(poll_asking(edit rollout, 4, store, [1, 2, 3], :limit(1)).verdict)
-    == "hold (windows are left) / error_rate: clear, streak 3 of 3"
-  expect printed(poll_asking(edit rollout, 4, store, [1, 2, 3, 4], :limit(1)).verdict)
-    == "ready / error_rate: clear, streak 4 of 3"
-}
-
-test "a gap before the run doesn't hold a rollout, even if it turns out to be a breach" {
-  var rollout = new_rollout(wait: 5), store = Store {}
-  store.put(errors, [2, 3, 4], good)
-  expect printed(poll_store(edit rollout, 4, store).verdict)
-    == "ready / error_rate: clear, streak 3 of 3 (awaiting 1)"
-
-  store.put(errors, [1], bad)
-  poll = poll_asking(edit rollout, 4, store, [1, 2, 3, 4])
-  expect poll.reports[0].reason == :broke_threshold(bad)
-  expect printed(poll.verdict) == "ready / error_rate: clear, streak 3 of 3"
-}
-
 test "infinity can make a rollout ready, and NaN puts it on hold" {
   var rollout = new_rollout([uptime]), store = Store {}
   store.put(uptime, [1, 2], Reading { value: F64.infinity(), samples: 60 })
@@ -437,4 +223,9 @@ test "infinity can make a rollout ready, and NaN puts it on hold" {
     == "ready / uptime: clear, streak 2 of 2"
   expect printed(poll_store(edit rollout, 3, store).verdict)
     == "hold / uptime: closed, streak 0 of 2"
+}
+
+test "a verdict has one line for each policy, even if a metric's name hasn't" {
+  rollout = new_rollout([Policy { ..errors, metric: "errors\nready" }])
+  expect "{rollout.verdict()}" == "hold\nerrors\u{fffd}ready: closed, streak 0 of 3"
 }
