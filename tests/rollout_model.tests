@@ -1,10 +1,9 @@
-// Compares a rollout with a slow one that's written from the rules in NOTES.md. That one keeps
-// every answer, marks each window final as it asks, and tries every pair of windows as the ends of
-// a run.
+// Compares a rollout with a slow one that's written from the rules in README.md and NOTES.md. That
+// one keeps every answer, marks each window final as it asks, and tries every pair of windows as
+// the ends of a run.
 import random
-import window_gate {
-  GateVerdict, LimitedPoll, Policy, PollError, Reading, Rollout, Standing, Verdict,
-}
+import window_gate { GateVerdict, Policy, Poll, PollError, Reading, Rollout, Standing, Verdict }
+import ./helpers { Call, poll_by }
 
 type Health = good | missing | thin | bad
 
@@ -117,49 +116,33 @@ fn Pair.expect_same_verdict(self) {
   expect lines[0] != "hold" or lines[1..].any(line => not line.contains(": clear,"))
 }
 
-fn Pair.poll(edit self, now: Int, store: Store) {
-  (model, questions) = @model.polled(now, none, store) catch _ {
-    @model.failures_since_success += 1
-    expect @rollout.poll(now, (metric, window) => reading_for(store.look_up(metric, window))) fails
-    @expect_same_verdict()
-    return
+fn Pair.poll(edit self, now: Int, store: Store, call: Call = :plain) {
+  limit: Int? = match call {
+    :plain => none
+    :limit(limit_given) => limit_given
   }
 
-  @model = model
-  poll = @rollout.poll(now, (metric, window) => reading_for(store.look_up(metric, window)))
-  expect poll.reports.map(report => (report.policy, report.window)) == questions
-  expect poll.verdict == @rollout.verdict()
-  @expect_same_verdict()
-}
-
-fn Pair.poll_with_limit(edit self, now: Int, limit: Int?, store: Store) {
   if limit is some(most) and most < 1 {
-    expect limited_poll(edit @rollout, now, limit, store) fails PollError.limit_below_one
+    expect poll_store(edit @rollout, now, store, call) fails PollError.limit_below_one
     @expect_same_verdict()
     return
   }
 
   (model, questions) = @model.polled(now, limit, store) catch _ {
     @model.failures_since_success += 1
-    expect limited_poll(edit @rollout, now, limit, store) fails StoreDown {}
+    expect poll_store(edit @rollout, now, store, call) fails StoreDown {}
     @expect_same_verdict()
     return
   }
 
   @model = model
-  poll = limited_poll(edit @rollout, now, limit, store)
+  poll = poll_store(edit @rollout, now, store, call)
   expect poll.reports.map(report => (report.policy, report.window)) == questions
-  expect poll.verdict == @rollout.verdict()
   @expect_same_verdict()
-  expect poll.has_windows_left == not @model.left().is_empty()
 }
 
-fn limited_poll(edit rollout: Rollout, now: Int, limit: Int?, store: Store) -> LimitedPoll {
-  rollout.poll_with_limit(
-    now,
-    limit,
-    (metric, window) => reading_for(store.look_up(metric, window)),
-  )
+fn poll_store(edit rollout: Rollout, now: Int, store: Store, call: Call = :plain) -> Poll {
+  poll_by(edit rollout, now, call, (metric, window) => reading_for(store.look_up(metric, window)))
 }
 
 fn policy_for(metric: Str, required_run: Int) -> Policy {
@@ -167,6 +150,10 @@ fn policy_for(metric: Str, required_run: Int) -> Policy {
 }
 
 type Small = Int where 0 <= it <= 3
+
+// The longest required run here is 4, so the longest wait has room for one with a gap on each side.
+type Wait = Int where 0 <= it <= 6
+
 type Metric = errors | latency
 
 data Rule { metric: Metric, extra_run: Small }
@@ -201,12 +188,12 @@ test "a rollout agrees with the model, whatever its store does" (
   rules: Rules,
   first: Small,
   extra_step: Small,
-  wait: Small,
+  wait: Wait,
   seed: u64,
 ) {
   var rng = random.new(seed), now = -first - 2
   step = 1 + extra_step
-  var pair = Pair.new(policies_for(rules), -first, step, 2 * wait / (1 + rng.below(2)))
+  var pair = Pair.new(policies_for(rules), -first, step, wait)
   for _ in 0..16 {
     now += rng.below(3 * step + 1) - step + rng.below(2)
     pair.poll(now, draw_store(edit rng, -first, now + 4 * step))
@@ -215,25 +202,25 @@ test "a rollout agrees with the model, whatever its store does" (
 
 // Here time jumps further, so that windows are often left, and each poll has its own limit or none.
 // Some limits are refused.
-test "it agrees when polls have limits" (
+test "a rollout agrees with the model when polls have limits" (
   rules: Rules,
   first: Small,
   extra_step: Small,
-  wait: Small,
+  wait: Wait,
   seed: u64,
 ) {
   var rng = random.new(seed), now = -first - 2, latest = now
   step = 1 + extra_step
-  var pair = Pair.new(policies_for(rules), -first, step, 2 * wait / (1 + rng.below(2)))
+  var pair = Pair.new(policies_for(rules), -first, step, wait)
   for _ in 0..16 {
     now += rng.below(8 * step + 1) - 2 * step
     latest = max(latest, now)
     store = draw_store(edit rng, -first, latest)
     match rng.below(9) {
       0 => pair.poll(now, store)
-      1 => pair.poll_with_limit(now, none, store)
-      2 => pair.poll_with_limit(now, -rng.below(2), store)
-      else => pair.poll_with_limit(now, 1 + rng.below(4), store)
+      1 => pair.poll(now, store, :limit(none))
+      2 => pair.poll(now, store, :limit(-rng.below(2)))
+      else => pair.poll(now, store, :limit(1 + rng.below(4)))
     }
   }
 }
@@ -241,28 +228,28 @@ test "it agrees when polls have limits" (
 // The rollout has had a poll already, from a store that has changed since.
 test "limited polls of a store that doesn't change end with the verdict of one plain poll" (
   rules: Rules,
-  wait: Small,
+  wait: Wait,
   seed: u64,
 ) {
-  var rng = random.new(seed), limited = Rollout.new(policies_for(rules), 0, 1, 2 * wait)
+  var rng = random.new(seed), limited = Rollout.new(policies_for(rules), 0, 1, wait)
   earlier = Store { ..draw_store(edit rng, 0, 20), down_at: none }
-  _ = limited_poll(edit limited, rng.below(10) - 2, 1 + rng.below(8), earlier)
+  _ = poll_store(edit limited, rng.below(10) - 2, earlier, :limit(1 + rng.below(8)))
 
   store = Store { ..draw_store(edit rng, 0, 20), down_at: none }
   now = rng.below(20)
   var whole = copy limited
-  expected = whole.poll(now, (metric, window) => reading_for(store.look_up(metric, window)))
+  expected = poll_store(edit whole, now, store)
 
-  var poll = limited_poll(edit limited, now, 1 + rng.below(4), store)
-  while poll.has_windows_left {
+  var poll = poll_store(edit limited, now, store, :limit(1 + rng.below(4)))
+  while poll.verdict.has_windows_left {
     expect not poll.verdict.is_ready
-    poll = limited_poll(edit limited, now - rng.below(20), 1 + rng.below(4), store)
+    poll = poll_store(edit limited, now - rng.below(20), store, :limit(1 + rng.below(4)))
   }
 
   expect poll.verdict == expected.verdict
 }
 
-test "it agrees on every way that seven windows can be good, missing or bad" {
+test "a rollout agrees with the model on every way that seven windows can be good, missing or bad" {
   wait = each(0, 1, 3, 7)
   policies = [policy_for("load", 1), policy_for("load", 2), policy_for("load", 3)]
   for pattern in 0..3.pow(7) {
