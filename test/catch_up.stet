@@ -1,28 +1,15 @@
 // Catches a rollout up by 300,000 limited polls, which needs under a second. If a poll's cost grew
 // with the windows that are left, it would need minutes, or never end.
-import window_gate { Policy, Reading, Rollout }
-
-const run = 300_000
-const time_limit = 10s
-
-const policy = Policy {
-  metric: "error_rate",
-  threshold: :at_most(0.01),
-  min_samples: 100,
-  required_run: 3,
+import ./support/timed_rollout {
+  bad, expect_in_time, expect_verdict, good, new_rollout, run, time_limit,
 }
 
-const good = Reading { value: 0.004, samples: 500 }
-const bad = Reading { value: 0.05, samples: 500 }
-
 data WrongPoll { number: Int, questions: Int, has_windows_left: Bool, is_ready: Bool }
-data WrongVerdict { verdict: Text }
-data OutOfTime { number: Int }
 
 // The windows start at 1. Each poll takes up one, and only those after `last_bad` are good.
 fn catch_up(now: Int, last_bad: Int, expected: Str) {
   deadline = Clock.monotonic() + time_limit
-  var rollout = Rollout.new([policy], first: 1, step: 1, wait: 2)
+  var rollout = new_rollout()
   for number in 1..=run {
     poll =
       rollout.poll_with_limit(now, 1, (_, window) => if window > last_bad { good } else { bad })
@@ -32,11 +19,10 @@ fn catch_up(now: Int, last_bad: Int, expected: Str) {
       fail WrongPoll { number, questions, has_windows_left: poll.has_windows_left, is_ready }
     }
 
-    if Clock.monotonic() > deadline { fail OutOfTime { number } }
+    expect_in_time(deadline, polls: number)
   }
 
-  verdict = "{rollout.verdict()}"
-  if verdict != expected { fail WrongVerdict { verdict } }
+  expect_verdict(rollout.verdict(), expected)
 }
 
 fn main() {

@@ -11,7 +11,7 @@ const bad = Reading { value: 2.0, samples: 10 }
 data WrongReport { expected_streak: Int, report: Text }
 data OutOfTime { minute: Int }
 
-// Windows are numbered by their start times, a minute apart.
+// Windows are a minute long, and numbered by their end times in milliseconds.
 fn expect_streak(
   edit gate: Gate,
   minute: Int,
