@@ -1,87 +1,18 @@
 # window_gate
-Release gates that open only after a metric has been healthy for a run of consecutive windows. A
-window with no data, or too few samples, neither advances the streak nor resets it. A rollout judges
-a release by several gates, and waits for late data.
+This package tells a deployment tool when a release has been healthy for long enough to promote. You
+split time into windows, and write a policy for each metric, such as "the error rate is at most 0.01
+for three windows in a row". Each policy has a *gate*, which counts its *streak* of good windows and
+opens once that reaches the required run. A window that has enough samples and breaks the threshold
+is a *breach*, and resets the streak. A window with no data, or too few samples, neither advances it
+nor resets it.
 
-Add it to a Stet program with `stet add DIR ops/window_gate`, where DIR is this folder.
+## Judging a release
+A *rollout* keeps a gate for each of your policies. You poll it as windows end, and give it a lookup
+that reads a window from your own store, or returns none if the window has no data. The rollout asks
+again about recent windows, and holds the release while a run has a gap whose data may still come.
 
-```stet
-import ops/window_gate { Gate, Policy, Reading }
-
-// Query your own store here. None means that the window has no data, or isn't complete yet.
-fn look_up(_metric: Str, window: Int) -> Reading? {
-  if window == 2 { none } else { Reading { value: 0.004, samples: 500 } }
-}
-
-fn main() {
-  var gate = Gate.new(Policy {
-    metric: "error_rate",
-    threshold: :at_most(0.01),
-    min_samples: 100,
-    required_run: 2,
-  })
-
-  for window in 1..=3 { Console.print("{gate.evaluate(window, look_up)}") }
-  if gate.is_open() { Console.print("Promote the release.") }
-}
-```
-```
-error_rate, window 1: closed, streak 1 of 2 (0.004 is at most 0.01)
-error_rate, window 2: closed, streak 1 of 2 (no data)
-error_rate, window 3: open, streak 2 of 2 (0.004 is at most 0.01)
-Promote the release.
-```
-
-## A gate's calls
-| Call | What it does |
-|-|-|
-| `Gate.new(policy)` | Makes a closed gate. Keep one for each policy. |
-| `gate.evaluate(window, lookup)` | Calls `lookup(metric, window)`, records its answer and returns a Report. If the lookup fails, so does this. |
-| `gate.record(window, reading)` | The same, for a reading that you already have, or none. |
-| `gate.is_open()`, `gate.streak()` | Say where the gate stands now. |
-
-A threshold is `:at_most(limit)` or `:at_least(limit)`, and a value that equals the limit meets it.
-Infinity is compared like any other number, so a rate that was divided by zero meets every
-`:at_least`, and can open a gate. NaN meets no threshold.
-
-`min_samples` and `required_run` are at least 1, a sample count is at least 0, and a limit isn't NaN.
-Building a policy or a reading from any other number panics, so check numbers from outside with
-`Positive.of`, `SampleCount.of` and `Limit.of`, which return none.
-
-A Report has `policy`, `window`, `is_open`, `streak` and `reason`, and prints as one line.
-
-| Reason | The window | The streak |
-|-|-|-|
-| `:advanced` | met the threshold with enough samples | grows by one |
-| `:broke_threshold` | had enough samples, and didn't meet it | loses this window and all earlier ones |
-| `:no_data` | had no reading | is unchanged |
-| `:too_few_samples` | had fewer than the minimum, whatever its value | is unchanged |
-| `:already_counted` | is good, and was in the streak already | is unchanged |
-| `:superseded` | is good, but it or a later window has broken the threshold | is unchanged |
-
-## Using a gate well
-- **Number your windows in time order,** by any Ints. If you go by a clock, number each by its end
-  time. Evaluate a window once it has ended. Don't let windows overlap, or one lucky stretch will
-  count several times.
-- **Answer "no data" until a window is complete.** A reading with enough samples counts at once,
-  even if it's only part of its window.
-- **To pick up late data, evaluate the window again.** The gate knows only what it's been told, so a
-  window that you skip is one without data. Order and repeats don't matter: each window counts once,
-  at its place in time. So a late breach leaves the good windows that came after it in the streak,
-  and the gate may stay open. Go by `is_open`, and not by the reason.
-- **The lookup is `readonly`.** It may read files, call a port's `readonly` operations, print and
-  log. The compiler refuses one that changes your gates, your variables or the outside world. That
-  rules out HTTP requests too, so fetch those first and call `record`.
-- **A gate keeps its policy.** You can read `gate.policy`, but not change it. For another policy,
-  make a new gate and evaluate the windows again.
-- **A gate lives in memory.** After a restart, evaluate the rollout's windows again. The new gate
-  won't know of a breach that your store has since corrected or dropped. A gate keeps the number of
-  each window in its streak, and a million windows take about a second, in any order.
-
-## A rollout
-A gate alone will open across a window whose data hasn't come, and that window may turn out to be
-bad. A rollout keeps a gate for each policy, asks again about recent windows, and holds the release
-while a run has such a gap.
+In a Stet program, run `stet add DIR ops/window_gate`, where DIR is this folder. Then put this in
+src/main.stet, and run `stet run src/main.stet`. Each example here is followed by what it prints.
 
 ```stet
 import ops/window_gate { Policy, Reading, Rollout }
@@ -116,27 +47,39 @@ error_rate: clear, streak 4 of 2
 uptime: clear, streak 4 of 2
 Promote the release.
 ```
-demo/main.stet is a longer one. Build it with `stet build demo/main.stet -o tmp/demo`.
+
+The first poll holds, because window 2 could still turn out to be a breach. demo/main.stet is a
+longer example, which you can run in this folder with `stet run demo/main.stet`.
 
 | Call | What it does |
 |-|-|
-| `Rollout.new(policies, first, step, wait)` | Makes a rollout whose windows are first, first + step and so on. It fails with a RolloutError: `:no_policies`, `:step_below_one` or `:negative_wait`. |
-| `rollout.poll(now, lookup)` | Ends every window up to `now`. Policy by policy, and oldest first, it asks once about each ended window that isn't final. It returns a Poll, with the `reports` in that order and the `verdict`. If the lookup fails, so does this, and the rollout holds. |
-| `rollout.poll_with_limit(now, limit, lookup)` | The same, but it takes up at most `limit` new windows. See below. |
-| `rollout.verdict()` | Gives the verdict without polling. |
+| `Rollout.new(policies, first, step, wait)` | It makes a rollout whose windows are first, first + step and so on. It fails with a RolloutError, which is `:no_policies`, `:step_below_one` or `:negative_wait`. |
+| `rollout.poll(now, lookup)` | It ends every window up to `now`. Policy by policy, and oldest first, it calls `lookup(metric, window)` once for each ended window that isn't final. It returns a Poll, with the `reports` in that order and the `verdict`. |
+| `rollout.poll_with_limit(now, limit, lookup)` | It does the same, but [takes up only a few new windows](#catching-up-a-few-windows-at-a-time). |
+| `rollout.verdict()` | It gives the verdict without polling. |
 
-A window is *final* once a poll has asked about it with at least `wait` later windows ended. A gate
-*awaits* a window that has been asked about, isn't final, has never had enough samples, and is later
-than that gate's latest breach.
+A window is *final* once a poll has asked about it with at least `wait` later windows ended. Time
+only moves on, so a `now` that's lower than an earlier poll's counts as the earlier one.
 
-A Verdict has `is_ready`, which is true exactly when every gate is clear, no limit has left any
-windows, and no lookup has failed since the last successful poll. If `last_poll_failed` or
-`has_windows_left` is true, its first line says why it's held, whatever the gates' standings:
-`hold (the last poll failed)`, `hold (windows are left)` or
+### Policies and readings
+A threshold is `:at_most(limit)` or `:at_least(limit)`, and a value that equals the limit meets it.
+Infinity is compared like any other number, so a rate that was divided by zero meets every
+`:at_least`, and can open a gate. NaN meets no threshold, so with enough samples it's a breach.
+
+`min_samples` and `required_run` are at least 1, a sample count is at least 0, and a limit isn't
+NaN. Building a policy or a reading from any other number panics, so check numbers from outside with
+`Positive.of`, `SampleCount.of` and `Limit.of`, which return none.
+
+### The verdict
+**Promote the release only when `is_ready` is true.** That's exactly when every gate is clear, no
+limited poll has left any windows, and no lookup has failed since the last successful poll. If
+`last_poll_failed` or `has_windows_left` is true, the release is held even if every gate is clear.
+The first printed line then says why, as `hold (the last poll failed)`, `hold (windows are left)` or
 `hold (the last poll failed, windows are left)`.
 
-It also has `gates`, with a GateVerdict for each policy in order. That has `policy`, `standing`,
-`streak` and `awaited`.
+A Verdict also has `gates`, with a GateVerdict for each policy in order. That has `policy`,
+`standing`, `streak` and `awaited`. A gate *awaits* a window that has been asked about, isn't final,
+has never had enough samples, and is later than that gate's latest breach.
 
 | Standing | The gate |
 |-|-|
@@ -144,25 +87,16 @@ It also has `gates`, with a GateVerdict for each policy in order. That has `poli
 | `:clear` | has the required run in its streak, with no awaited window between the run's first and last |
 | `:waiting` | is open, but isn't clear |
 
-- **Make the wait as long as your data can be late.** It counts windows. Nobody asks about a final
-  window again, so a breach that comes after that is missed.
-- **Ready can go back to hold,** if a later poll finds a breach. A window that's awaited before or
-  after the run doesn't hold the release, so a store that always lags a little can't hold it forever.
-- **A failed lookup holds the release until a poll succeeds,** and changes nothing else. The gates
-  and windows are as they were, and the failed poll's `now` doesn't count. So try again with a `now`
-  that's at least as high: a lower one ends the hold too, without asking about the newer windows.
-- **Time only moves on.** A `now` that's lower than an earlier poll's counts as the earlier one. So
-  give it in the same units as `first`: a poll with no limit asks about every window up to it,
-  however many, and keeps their reports in memory.
-- **Nothing is saved.** After a restart, a new rollout catches up from what your store shows by then,
-  in one poll or in several with a limit.
-- **A poll costs what it asks,** and 300,000 polls take about a fifth of a second in all. The one
-  that ends a long streak also pays to drop it, about 40 ms for 300,000 windows.
+A window that's awaited before or after the run doesn't hold the release, so a store that always
+lags a little can't hold it forever. Ready can go back to hold, as it does if a later poll finds a
+breach that leaves too short a run.
 
-## Polling by a clock
-**If you poll by a clock, number each window by its end time.** The package has no clock, so a poll
-ends every window up to its number. With an earlier number, a window would count while it's still
-running.
+## Getting a verdict that you can trust
+### Number each window by its end time
+Any Ints will do as numbers, so long as they're in time order. Don't let windows overlap, or one
+lucky stretch will count several times. **If you go by a clock, number each window by its end
+time.** The package has no clock, so a poll ends every window up to its number. With an earlier
+number, a window would count while it's still running.
 
 Here windows of 60 seconds begin at second 0, so they're numbered 60, 120, 180 and so on. The wait
 is 0 only because this store has all of a window as soon as it ends.
@@ -200,11 +134,10 @@ At second 180: ready
 error_rate: clear, streak 3 of 3
 ```
 
-## A window that's partly in
-**Have your lookup answer "no data" until the window is complete.** The package can't tell part of a
+### Answer "no data" until a window is complete
+**Have your lookup return none until it has the whole window.** The package can't tell part of a
 window from all of it, so a reading with enough samples counts at once, and can release. No wait
-prevents that. A window with no data is asked about again only until it's final, so make the wait
-long enough for it to be completed.
+prevents that.
 
 Here window 3 looks good from the first 100 of its 500 samples, and is bad once they're all in.
 
@@ -242,9 +175,25 @@ hold
 error_rate: closed, streak 0 of 3
 ```
 
+### Make the wait long enough
+The wait counts windows, and has to cover the longest that your store takes to complete one. Nobody
+asks about a final window again, so a breach that comes in after that is missed.
+
+### Only read in a lookup
+A lookup is `readonly`. It may read files, call a port's `readonly` operations, print and log. The
+compiler refuses one that changes your gates, your variables or the outside world. That rules out
+HTTP requests too, so fetch that data before you poll.
+
+### Poll again after a failed lookup
+If the lookup fails, the poll asks no more and fails with that failure. The gates and windows stay
+as they were, so the failed poll's `now` doesn't count. The release is then held until any poll
+succeeds, even one that has nothing to ask. So try again with a `now` that's at least as high, since
+a lower one ends the hold without asking about the newer windows.
+
 ## Catching up a few windows at a time
-After a restart, one poll may have thousands of questions to ask, and a failed lookup would lose all
-its answers. Give each poll a limit, and a failure undoes only that poll.
+A new rollout that starts far behind may have thousands of questions to ask in one poll. That poll
+keeps all their reports in memory, and a failed lookup would lose all its answers. Give each poll a
+limit, and a failure undoes only that poll.
 
 ```stet
 import ops/window_gate { Policy, Reading, Rollout }
@@ -279,10 +228,10 @@ Promote the release.
 ```
 
 A window is *new* if it has ended and no successful poll has asked about it. `poll_with_limit` takes
-up only the oldest `limit` of those, or all of them if the limit is `none`. It returns a LimitedPoll,
-with `reports`, `verdict` and `has_windows_left`. A limit below 1 fails with
-`PollError.limit_below_one`, and then nothing is asked or changed. So it neither starts the hold for
-a failed lookup, nor ends it.
+up only the oldest `limit` of those, or all of them if the limit is `none`. It returns a
+LimitedPoll, with `reports`, `verdict` and `has_windows_left`, which is always the same as its
+verdict's. A limit below 1 fails with `PollError.limit_below_one`, and then nothing is asked or
+changed. So it neither starts the hold for a failed lookup, nor ends it.
 
 - **The limit counts new windows, and not questions.** Each is asked about for every policy, and so
   are the earlier windows that aren't final, of which there are at most `wait`.
@@ -290,13 +239,107 @@ a failed lookup, nor ends it.
   whatever number those give. They aren't listed as awaited, but they do count toward the wait of
   earlier windows.
 - **A rollout holds while any windows are left,** since one of them may be a breach, as window 4 is
-  above. A gate's standing covers only the windows that have been asked about, so go by `is_ready`.
-  If windows end faster than your polls take them up, it holds forever.
-- **Windows that are left cost nothing.** 300,000 polls with a limit of 1 take under a tenth of a
-  second in all, however many are left.
+  above. A gate's standing covers only the windows that have been asked about. If windows end faster
+  than your polls take them up, it holds forever.
+
+## Known limitations
+- **After a restart, a rollout that held can be ready,** if your store has lost or corrected a
+  breach. Nothing is saved, so a new rollout or gate knows only what the store shows by then.
+- **One `now` that's too high gives up windows that haven't happened,** so their breaches are
+  missed. With a wait of 2, a poll at 1000 makes windows 1 to 998 final, and a later poll at 10 asks
+  only about 999 and 1000. Take care to give `now` in the same units as `first`.
+- **A very long wait makes a limited catch-up slow,** because each poll asks again about every
+  window that isn't final. With the largest wait and a limit of 1, 10,000 windows take 50 million
+  questions.
+
+A poll's time and memory depend on what it asks, and not on how long the rollout has run or how many
+windows are left. 300,000 polls take about a fifth of a second in all. The one that ends a long
+streak also pays to drop it, which is about 40 ms for 300,000 windows. A gate keeps the number of
+each window in its streak, and a million windows take about a second, in any order.
+
+## Using one gate by itself
+You can also use a gate without a rollout, and choose for yourself which windows to ask about. It
+will open across a window whose data hasn't come, as it does here, and that window may turn out to
+be bad. The advice above on numbering windows, complete windows and read-only lookups still applies.
+
+```stet
+import ops/window_gate { Gate, Policy, Reading }
+
+// Query your own store here. None means that the window has no data, or isn't complete yet.
+fn look_up(_metric: Str, window: Int) -> Reading? {
+  if window == 2 { none } else { Reading { value: 0.004, samples: 500 } }
+}
+
+fn main() {
+  var gate = Gate.new(Policy {
+    metric: "error_rate",
+    threshold: :at_most(0.01),
+    min_samples: 100,
+    required_run: 2,
+  })
+
+  for window in 1..=3 { Console.print("{gate.evaluate(window, look_up)}") }
+  if gate.is_open() { Console.print("Promote the release.") }
+}
+```
+```
+error_rate, window 1: closed, streak 1 of 2 (0.004 is at most 0.01)
+error_rate, window 2: closed, streak 1 of 2 (no data)
+error_rate, window 3: open, streak 2 of 2 (0.004 is at most 0.01)
+Promote the release.
+```
+
+| Call | What it does |
+|-|-|
+| `Gate.new(policy)` | It makes a closed gate. Keep one for each policy. |
+| `gate.evaluate(window, lookup)` | It calls `lookup(metric, window)`, records the answer and returns a Report. If the lookup fails, so does this. |
+| `gate.record(window, reading)` | It does the same for a reading that you already have, or none. |
+| `gate.is_open()`, `gate.streak()` | They say where the gate stands now. |
+
+Evaluate a window once it has ended, and evaluate it again to pick up late data. A window that you
+skip is one without data. Order and repeats don't matter, since each window counts once, at its
+place in time. So a late breach leaves the good windows that came after it in the streak, and the
+gate may stay open. Go by `is_open`, and not by a report's reason.
+
+You can read `gate.policy`, but not change it. For another policy, make a new gate and evaluate the
+windows again.
+
+### Reports
+A Report says what one window did to a gate, whether it came from a poll or from a gate by itself.
+It has `policy`, `window`, `is_open`, `streak` and `reason`, and prints as one line.
+
+| Reason | The window | The streak |
+|-|-|-|
+| `:advanced` | met the threshold with enough samples | grows by one |
+| `:broke_threshold` | had enough samples, and didn't meet it | loses this window and all earlier ones |
+| `:no_data` | had no reading | is unchanged |
+| `:too_few_samples` | had fewer than the minimum, whatever its value | is unchanged |
+| `:already_counted` | is good, and was in the streak already | is unchanged |
+| `:superseded` | is good, but it or a later window has broken the threshold | is unchanged |
 
 ## What's proved
-For any policy, and any windows in any order, with any repeats:
+These hold for any rollout, after any polls:
+- It's ready only if each gate has its required run in a stretch where every window was good or has
+  had its whole wait.
+- It's ready only if every ended window has been asked about, for every policy. Only a poll that
+  succeeds ends windows.
+- A verdict's fields give each gate's true standing, streak and awaited windows, whether windows are
+  left, and whether a poll has failed since the last one that succeeded, not counting a refused
+  limit. It's ready exactly when every gate is clear and neither of those is so.
+- A poll takes up the oldest new windows, and never more than its limit. It leaves some only if it
+  has used its whole limit. `has_windows_left` says whether it did, both in a LimitedPoll and in its
+  verdict.
+- A poll that succeeds records the lookup's answer for each window that has been taken up and wasn't
+  final, and for no other. It does so once for every policy, oldest window first.
+- No window is final before it has been asked about and its wait is over.
+- If the lookup's answers don't change, repeating a limited poll until no windows are left gives the
+  same verdict as one poll at that number with no limit.
+- Each gate keeps its policy, and follows a gate's rules, below, for the answers that it has had.
+- A poll fails only with its lookup's own failure, which holds the release and changes nothing else,
+  or for a limit below 1, which is always refused and changes nothing at all.
+- `Rollout.new` refuses just an empty list of policies, a step below 1 or a negative wait.
+
+These hold for a gate with any policy, told of any windows in any order, with any repeats:
 - A gate is open exactly when its streak has reached the required run.
 - The streak counts exactly the windows that met the threshold with enough samples, and came after
   every window that broke it with enough samples.
@@ -315,46 +358,31 @@ For any policy, and any windows in any order, with any repeats:
   that you build or change one, and a bad number panics.
 - Apart from that, the package never panics, in a gate or in a rollout. It can run out of memory.
 
-For any rollout, after any polls:
-- It's ready only if each gate has its required run in a stretch where every window was good or has
-  had its whole wait.
-- It's ready only if every ended window has been asked about, for every policy. Only a poll that
-  succeeds ends windows.
-- A verdict's fields give each gate's true standing, streak and awaited windows, whether windows are
-  left, and whether a poll has failed since the last one that succeeded, not counting a refused
-  limit. It's ready exactly when every gate is clear and neither of those is so.
-- A poll takes up the oldest new windows, and never more than its limit. It leaves some only if it
-  has used its whole limit, and `has_windows_left` says whether it did.
-- A poll that succeeds records the lookup's answer for each window that has been taken up and wasn't
-  final, and for no other. It does so once for every policy, oldest window first.
-- No window is final before it has been asked about and its wait is over.
-- If the lookup's answers don't change, repeating a limited poll until no windows are left gives the
-  same verdict as one poll at that number with no limit.
-- Each gate keeps its policy, and follows the rules above for the answers that it has had.
-- A poll fails only with its lookup's own failure, which holds the release and changes nothing else,
-  or for a limit below 1, which is always refused and changes nothing at all.
-- `Rollout.new` refuses just an empty list of policies, a step below 1 or a negative wait.
+The rules on lookups are proved for stand-ins in proofs/, which between them can give any answer or
+fail. The proofs take your word that a reading is true and complete, that your windows are numbered
+in time order, and that those up to `now` have really ended. They don't stop you from replacing a
+gate or a rollout with a new one, or with an older copy.
 
-What a poll records is proved, but how it calls your lookup is only tested:
-- It asks each question once, in order, and none about a window beyond its limit.
-- It asks nothing if its limit is refused.
-- If the lookup fails, the poll asks no more and fails too. It doesn't take that for missing data.
+## What's only tested
+- What a poll records is proved, but how it calls your lookup is only tested. It asks each question
+  once, in order, and none about a window beyond its limit. It asks nothing if its limit is refused.
+  If the lookup fails, the poll asks no more and fails too, and doesn't take that for missing data.
+- The list of reports that a poll returns is only tested, and so is the wording of a printed report
+  or verdict.
+- Speed is tested by test/long_streak.stet, test/any_order.stet, test/long_rollout.stet and
+  test/catch_up.stet.
+- The compiler refuses a program whose lookup changes something, or that writes to a gate's policy
+  or streak, or reaches a rollout's gates. test/misuse.sh tests those refusals, and that reading is
+  accepted.
+- A program that says `must not panic` can use every call of the package, and test/no_panic.sh
+  releases such a program. test/readme.sh does that for each example above, and checks what it
+  prints.
 
-The rules on lookups are proved for stand-ins in proofs/, which between
-them can give any answer or fail. The proofs take your word that a reading is true and complete,
-that your windows are numbered in time order, and that those up to `now` have really ended. They
-don't stop you from replacing a gate or a rollout with a new one, or with an older copy.
+The tests also compare the gate with a plain counter, and the rollout with a slow model.
 
-## What's checked in other ways
-- **By the compiler:** it refuses a program whose lookup changes something, or that writes to a
-  gate's policy or streak, or reaches a rollout's gates. test/misuse.sh tests those refusals, and
-  that reading is accepted.
-- **At run time:** the ranges of the numbers in your policies and readings, as you build them.
-- **By releasing programs:** one that says `must not panic` can use every call of the package.
-  test/no_panic.sh releases such a program, and test/readme.sh does that for each example above.
-- **Only by tests:** how a poll calls your lookup, the list of reports that it returns, the wording
-  of a printed report or verdict, the examples above (test/readme.sh), and speed
-  (test/long_streak.stet, test/any_order.stet, test/long_rollout.stet and test/catch_up.stet). The
-  tests also compare the gate with a plain counter, and the rollout with a slow model.
+## Working on the package
+Start with window_gate.stet, which lists the public names and says where each is declared. The
+longer definitions that the claims use are in specs/, and the proofs that need more than a claim are
+in proofs/. NOTES.md has the rules that must always hold.
 
-Run it all with `stet prove --thorough`, and then `stet test --thorough --scripts`.
+To check everything, run `stet prove --thorough`, and then `stet test --thorough --scripts`.
