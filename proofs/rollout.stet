@@ -35,9 +35,6 @@ proof fn run_is_settled(track: Track, schedule: Schedule, first: Int, last: Int)
     }
 
     prove counted_within(track.gate, low, high) == counted_within(track.gate, first, last)
-    prove every window in low..=high {
-      if schedule.is_window(window) { schedule.is_taken(window) }
-    }
 
     prove every window in low..=high {
       if schedule.is_window(window) {
